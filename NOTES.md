@@ -1,0 +1,20 @@
+# Notes
+
+## Open questions about the spec
+- **What does suspicion lead to?** The spec doesn't say, but it does say that she's overlooked
+  *whenever* she completes a word. So suspicion never catches her by itself. It makes that
+  proofreader more watchful.
+- **Is a gap a word that he saw?** No. Seeing `C T` and later `CAT` doesn't make him suspicious, or
+  no hiding place could be used twice. Seeing `CAT`, then the gap, then `COT` does.
+- **Does a user's list replace the game's, or add to it?** It replaces it.
+
+## Rules that must always hold
+1. I'm hidden exactly when the whole unbroken run of letters through me, across or down, is in the
+   word list.
+2. I'm never caught while I'm in a word, or where nobody is looking. Anywhere else I am.
+3. A proofreader grows suspicious only if the word that he reads differs from the one that he
+   himself last read on that cell.
+4. Every safe cell next to me is marked, and a mark never lies.
+5. Every street that I'm given can be won, without making anyone suspicious.
+6. A push moves one loose consonant by one cell. No letter is ever lost, and fixed ones never move.
+7. I can wear only A and the vowels that I've freed, and I can't leave a vowel behind.
