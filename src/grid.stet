@@ -1,0 +1,45 @@
+// The ground that a street is drawn on: cells, directions, and what each cell holds.
+
+// At three columns to a cell, this and five rows of text fit a terminal of 80 by 24.
+pub const width = 25
+pub const height = 19
+
+pub table Direction | dx: Int | dy: Int {
+  left              | -1      | 0
+  right             | 1       | 0
+  up                | 0       | -1
+  down              | 0       | 1
+}
+
+pub data Spot { x: Int, y: Int }
+
+pub fn Spot.toward(self, direction: Direction, steps: Int = 1) -> Spot {
+  Spot { x: @x + direction.dx * steps, y: @y + direction.dy * steps }
+}
+
+pub fn Spot.is_on_board(self) -> Bool { 0 <= @x < width and 0 <= @y < height }
+
+pub type Tile = wall | pavement
+
+pub type Board { tiles: List<Tile> } where tiles.size == width * height
+
+// Returns a board that's all wall.
+pub fn Board.new() -> Board { Board { tiles: List.filled(width * height, Tile.wall) } }
+
+// Everything beyond the board is wall.
+pub fn Board.at(self, spot: Spot) -> Tile {
+  if spot.is_on_board() { @tiles[spot.y * width + spot.x] } else { :wall }
+}
+
+pub fn Board.put(edit self, spot: Spot, tile: Tile) {
+  require spot.is_on_board()
+
+  @tiles[spot.y * width + spot.x] = tile
+}
+
+// Paves every cell that's at most `reach` from `center`, both across and down.
+pub fn Board.pave_around(edit self, center: Spot, reach: Int) {
+  for y in center.y - reach..=center.y + reach {
+    for x in center.x - reach..=center.x + reach { @put(Spot { x, y }, :pavement) }
+  }
+}

@@ -1,0 +1,26 @@
+// One street as it stands, and the rules of a turn. This module knows nothing about the screen.
+import ./grid { Board, Direction, Spot }
+
+pub type Move = step(Direction) | wait
+
+// Why a move can't be made. A refused move doesn't take a turn.
+pub type Refusal = blocked
+
+pub type Scene { pub readonly board: Board, pub readonly spot: Spot, pub readonly turns: Int = 0 }
+
+pub fn Scene.new(take board: Board, start: Spot) -> Scene { Scene { board, spot: start } }
+
+pub fn Scene.play(edit self, move: Move) {
+  match move {
+    :step(direction) => @step(direction)
+    :wait => {}
+  }
+
+  @turns += 1
+}
+
+fn Scene.step(edit self, direction: Direction) {
+  next = @spot.toward(direction)
+  if @board.at(next) is :wall { fail Refusal.blocked }
+  @spot = next
+}

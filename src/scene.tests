@@ -1,0 +1,10 @@
+import ./drawings { after, drawn }
+
+test "a step or a wait takes one turn" {
+  moved = after(drawn(["@..", "..."]), ">v.><^")
+  expect moved.spot == Spot { x: 1, y: 0 } and moved.turns == 6
+}
+
+test "walls and the edge of the board stop her" {
+  expect after(drawn(["@#"]), each(">", "<", "^", "v")) fails :blocked
+}

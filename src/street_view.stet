@@ -1,0 +1,36 @@
+// Draws a street, with three columns to a cell. Color only repeats what the characters say.
+import extra/tui { Frame, Style }
+import ./grid { Spot }
+import ./scene { Scene }
+
+const cell_columns = 3
+
+const wall_style = Style { color: :numbered(239) }
+const her_style = Style { color: :numbered(16), background: :numbered(231), bold: true }
+
+data Cell { text: Text, style: Style = Style {} }
+
+pub fn draw(edit frame: Frame, scene: Scene) {
+  left = origin(frame.columns, grid.width * cell_columns, scene.spot.x * cell_columns + 1)
+  top = origin(frame.rows, grid.height, scene.spot.y)
+  for y in 0..grid.height {
+    for x in 0..grid.width {
+      cell = cell_at(scene, Spot { x, y })
+      frame.put(left + x * cell_columns, top + y, cell.text, cell.style)
+    }
+  }
+}
+
+// Returns where the board begins along one side of the screen. It's centered if it fits, and
+// otherwise it scrolls to keep `focus` in the middle.
+fn origin(room: Int, size: Int, focus: Int) -> Int {
+  if room >= size { (room - size) / 2 } else { (room / 2 - focus).clamp(room - size, 0) }
+}
+
+fn cell_at(scene: Scene, spot: Spot) -> Cell {
+  if spot == scene.spot { return Cell { text: "(A)", style: her_style } }
+  match scene.board.at(spot) {
+    :wall => Cell { text: "▒▒▒", style: wall_style }
+    :pavement => Cell { text: "   " }
+  }
+}

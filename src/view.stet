@@ -1,0 +1,29 @@
+// What the screen shows, and what each key does.
+import extra/term_ui as ui
+import extra/tui { Key }
+import ./scene { Move, Scene }
+import ./street_view
+
+// This runs again after every key, so the state only changes inside a handler.
+pub fn show(edit current: Scene) {
+  ui.label("A Vowel at Large   turn {current.turns}", align: :center)
+  ui.canvas((edit frame) => street_view.draw(edit frame, current))
+  ui.label("arrows move   space wait   q quit", align: :center)
+
+  if ui.is_pressed(:char('q')) { ui.quit() }
+  ui.intercept_keys(event => {
+    :key(key, :plain) = event else return false
+    move = move_for(key) else return false
+    current.play(move) catch :blocked {}
+    true
+  })
+}
+
+table move_for(key: Key) -> Move? {
+  :left or :char('h')      => Move.step(:left)
+  :right or :char('l')     => Move.step(:right)
+  :up or :char('k')        => Move.step(:up)
+  :down or :char('j')      => Move.step(:down)
+  :char(' ') or :char('.') => Move.wait
+  else                     => none
+}

@@ -1,0 +1,19 @@
+// A Session runs the view with no terminal.
+import ./drawings { drawn }
+
+// Returns the text on the screen after these keys are typed.
+fn screen_after(rows: [Str], keys: Str, size: (Int, Int) = (80, 24)) -> Text {
+  var current = drawn(rows), session = ui.Session.new(size)
+  session.send_keys(keys)
+  frame = session.render((edit provider) => with ui.View = edit provider { show(edit current) })
+  frame.text()
+}
+
+test "the arrows and h, j, k and l move her" {
+  expect screen_after(["#@..#"], "").contains("▒(A)      ▒")
+  expect screen_after(["#@..#"], each("l", "\x1b[C", "llh")).contains("▒   (A)   ▒")
+}
+
+test "a small screen scrolls to follow her" {
+  expect screen_after(["@" + ".".repeat(23)], "l".repeat(23), (20, 8)).contains("   (A)▒▒▒")
+}
