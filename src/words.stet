@@ -1,0 +1,41 @@
+// The vowels, and the list of words that a vowel can hide in.
+
+pub table Vowel | letter: u8 {
+  a             | 'A'
+  e             | 'E'
+  i             | 'I'
+  o             | 'O'
+  u             | 'U'
+}
+
+pub fn Vowel.text(self) -> Text { "{Char(@letter)}" }
+
+pub fn vowel_for(letter: u8) -> Vowel? { Vowel.all.first_where(vowel => vowel.letter == letter) }
+
+// A word's letters, as ASCII capitals.
+pub type Word = List<u8>
+
+pub type WordList { pub readonly all: Set<Word> }
+
+const built_in_text: [u8] = embed "words.txt"
+
+pub fn WordList.built_in() -> WordList { WordList.parse(built_in_text) }
+
+// Reads words in either case, with whitespace between them. Those that she could never complete
+// are left out, so that a whole dictionary can be given.
+pub fn WordList.parse(text: [u8]) -> WordList {
+  var all = Set<Word>()
+  for entry in text.words() {
+    word = entry.upper_ascii()
+    if is_playable(word) { all.add(word) }
+  }
+
+  WordList { all }
+}
+
+// She's the only vowel at large, and needs at least one consonant beside her.
+fn is_playable(word: [u8]) -> Bool {
+  word.size >= 2
+    and word.all(letter => letter.is_letter())
+    and word.count(letter => vowel_for(letter) is not none) == 1
+}

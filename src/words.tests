@@ -1,0 +1,17 @@
+fn parsed(text: [u8]) -> List<Text> { WordList.parse(text).all.map(word => word.utf8_lossy()) }
+
+test "words are read in either case, once each, whatever whitespace is between them" {
+  expect parsed("cat\r\nDog\tCAT  day\n\n") == ["CAT", "DOG", "DAY"]
+}
+
+test "a word needs one vowel, a consonant and nothing else" {
+  expect parsed("a I boat shy it's café b4t at") == ["AT"]
+  expect parsed([0xff, 'a', 't']).is_empty() and parsed("").is_empty()
+}
+
+test "every word in the game's own list is short and playable, and each vowel has plenty" {
+  list = WordList.built_in()
+  expect list.all.size == built_in_text.words().count()
+  expect list.all.all(word => word.size <= 5)
+  for vowel in Vowel.all { expect list.all.count(word => word.has(vowel.letter)) >= 200 }
+}
