@@ -2,7 +2,8 @@
 import ./grid { Board, Spot, Tile }
 import ./scene { Move, Scene }
 
-// `#` is a wall and `@` is where she stands. Anything else is pavement.
+// `#` is a wall, a capital is a fixed consonant and `@` is where she stands. Anything else is
+// pavement.
 pub fn drawn(rows: [Str]) -> Scene {
   var board = Board.new(), start = Spot { x: 0, y: 0 }
   for y, row in rows {
@@ -18,6 +19,7 @@ pub fn drawn(rows: [Str]) -> Scene {
 fn tile_for(symbol: u8) -> Tile {
   match symbol {
     '#' => :wall
+    'A'..='Z' => :fixed(symbol)
     else => :pavement
   }
 }

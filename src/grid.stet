@@ -11,6 +11,13 @@ pub table Direction | dx: Int | dy: Int {
   down              | 0       | 1
 }
 
+pub table Direction.opposite(self) -> Direction {
+  :left  => :right
+  :right => :left
+  :up    => :down
+  :down  => :up
+}
+
 pub data Spot { x: Int, y: Int }
 
 pub fn Spot.toward(self, direction: Direction, steps: Int = 1) -> Spot {
@@ -19,7 +26,14 @@ pub fn Spot.toward(self, direction: Direction, steps: Int = 1) -> Spot {
 
 pub fn Spot.is_on_board(self) -> Bool { 0 <= @x < width and 0 <= @y < height }
 
-pub type Tile = wall | pavement
+pub type Tile = wall | pavement | fixed(u8)
+
+pub fn Tile.letter(self) -> u8? {
+  match self {
+    :fixed(letter) => letter
+    :wall | :pavement => none
+  }
+}
 
 pub type Board { tiles: List<Tile> } where tiles.size == width * height
 

@@ -9,6 +9,7 @@ import extra/term_ui as ui
 import ./grid { Board, Spot }
 import ./scene { Scene }
 import ./view
+import ./words { WordList }
 
 // Sneak a lone vowel past the proofreaders by hiding in words.
 data Options is cli.Cli {}
@@ -17,10 +18,10 @@ data Options is cli.Cli {}
 const time_to_stop = 5s
 
 // Takes over the terminal, runs the view until it ends, and then puts the terminal back.
-fn run_on_screen(edit current: Scene) -> ui.Ending {
+fn run_on_screen(edit current: Scene, list: WordList) -> ui.Ending {
   (ending, received) = terminal.full_screen(time_to_stop, screen => with ScreenIo = screen.io() {
     ui.run(edit current, (edit draft, edit provider) => with ui.View = edit provider {
-      view.show(edit draft)
+      view.show(edit draft, list)
     })
   })
 
@@ -34,8 +35,10 @@ fn main() -> u8 {
   start = Spot { x: 12, y: 9 }
   var board = Board.new()
   board.pave_around(start, 8)
+  board.put(Spot { x: 11, y: 6 }, :fixed('C'))
+  board.put(Spot { x: 13, y: 6 }, :fixed('T'))
   var current = Scene.new(board, start)
-  ending = run_on_screen(edit current) catch e {
+  ending = run_on_screen(edit current, WordList.built_in()) catch e {
     return io.report(1, "vowel: can't use the terminal: {e}")
   }
 

@@ -1,5 +1,7 @@
 // One street as it stands, and the rules of a turn. This module knows nothing about the screen.
 import ./grid { Board, Direction, Spot }
+import ./hiding
+import ./words { Word, WordList }
 
 pub type Move = step(Direction) | wait
 
@@ -9,6 +11,9 @@ pub type Refusal = blocked
 pub type Scene { pub readonly board: Board, pub readonly spot: Spot, pub readonly turns: Int = 0 }
 
 pub fn Scene.new(take board: Board, start: Spot) -> Scene { Scene { board, spot: start } }
+
+// Returns the word that she's hiding in.
+pub fn Scene.word(self, list: WordList) -> Word? { hiding.word_at(@board, @spot, :a, list) }
 
 pub fn Scene.play(edit self, move: Move) {
   match move {
@@ -21,6 +26,6 @@ pub fn Scene.play(edit self, move: Move) {
 
 fn Scene.step(edit self, direction: Direction) {
   next = @spot.toward(direction)
-  if @board.at(next) is :wall { fail Refusal.blocked }
+  if @board.at(next) is not :pavement { fail Refusal.blocked }
   @spot = next
 }

@@ -5,6 +5,6 @@ test "a step or a wait takes one turn" {
   expect moved.spot == Spot { x: 1, y: 0 } and moved.turns == 6
 }
 
-test "walls and the edge of the board stop her" {
-  expect after(drawn(["@#"]), each(">", "<", "^", "v")) fails :blocked
+test "walls, fixed consonants and the edge of the board stop her" {
+  expect after(drawn(["@#", "T."]), each(">", "<", "^", "v")) fails :blocked
 }

@@ -6,6 +6,7 @@ import ./scene { Scene }
 const cell_columns = 3
 
 const wall_style = Style { color: :numbered(239) }
+const fixed_style = Style { color: :numbered(230), bold: true }
 const her_style = Style { color: :numbered(16), background: :numbered(231), bold: true }
 
 data Cell { text: Text, style: Style = Style {} }
@@ -32,5 +33,6 @@ fn cell_at(scene: Scene, spot: Spot) -> Cell {
   match scene.board.at(spot) {
     :wall => Cell { text: "▒▒▒", style: wall_style }
     :pavement => Cell { text: "   " }
+    :fixed(letter) => Cell { text: " {Char(letter)} ", style: fixed_style }
   }
 }

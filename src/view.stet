@@ -3,11 +3,13 @@ import extra/term_ui as ui
 import extra/tui { Key }
 import ./scene { Move, Scene }
 import ./street_view
+import ./words { WordList }
 
 // This runs again after every key, so the state only changes inside a handler.
-pub fn show(edit current: Scene) {
+pub fn show(edit current: Scene, list: WordList) {
   ui.label("A Vowel at Large   turn {current.turns}", align: :center)
   ui.canvas((edit frame) => street_view.draw(edit frame, current))
+  ui.label(status(current, list), align: :center)
   ui.label("arrows move   space wait   q quit", align: :center)
 
   if ui.is_pressed(:char('q')) { ui.quit() }
@@ -17,6 +19,11 @@ pub fn show(edit current: Scene) {
     current.play(move) catch :blocked {}
     true
   })
+}
+
+fn status(current: Scene, list: WordList) -> Text {
+  word = current.word(list) else return "You're in the open."
+  "You're hidden in {word.utf8_lossy()}."
 }
 
 table move_for(key: Key) -> Move? {

@@ -4,14 +4,21 @@ import ./drawings { drawn }
 // Returns the text on the screen after these keys are typed.
 fn screen_after(rows: [Str], keys: Str, size: (Int, Int) = (80, 24)) -> Text {
   var current = drawn(rows), session = ui.Session.new(size)
+  list = WordList.parse("cat cot")
   session.send_keys(keys)
-  frame = session.render((edit provider) => with ui.View = edit provider { show(edit current) })
+  frame =
+    session.render((edit provider) => with ui.View = edit provider { show(edit current, list) })
   frame.text()
 }
 
 test "the arrows and h, j, k and l move her" {
   expect screen_after(["#@..#"], "").contains("▒(A)      ▒")
   expect screen_after(["#@..#"], each("l", "\x1b[C", "llh")).contains("▒   (A)   ▒")
+}
+
+test "the screen names the word that she's in" {
+  expect screen_after([".@.", "C.T"], "j").contains("hidden in CAT")
+  expect screen_after([".@.", "C.T"], "jk").contains("in the open")
 }
 
 test "a small screen scrolls to follow her" {
