@@ -42,7 +42,14 @@ pub fn Board.new() -> Board { Board { tiles: List.filled(width * height, Tile.wa
 
 // Everything beyond the board is wall.
 pub fn Board.at(self, spot: Spot) -> Tile {
+  claim result == @tile(spot.x, spot.y)
+
   if spot.is_on_board() { @tiles[spot.y * width + spot.x] } else { :wall }
+}
+
+// This is `at` for claims, whose arithmetic has no limits.
+pub spec fn Board.tile(self, x: Int, y: Int) -> Tile {
+  if 0 <= x < width and 0 <= y < height { @tiles[y * width + x] } else { :wall }
 }
 
 pub fn Board.put(edit self, spot: Spot, tile: Tile) {

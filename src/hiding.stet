@@ -2,9 +2,45 @@
 import ./grid { Board, Direction, Spot }
 import ./words { Vowel, Word, WordList }
 
+// Returns the consonant that's `steps` away from `spot`, if there is one.
+spec fn consonant(board: Board, spot: Spot, direction: Direction, steps: Int) -> u8? {
+  board.tile(spot.x + direction.dx * steps, spot.y + direction.dy * steps).letter()
+}
+
+// Says whether the board reads as `word`, with the vowel on `spot` as its letter at `index`, and
+// with no other letter just before it or just after it.
+spec fn spells(
+  board: Board,
+  spot: Spot,
+  vowel: Vowel,
+  reading: Direction,
+  word: [u8],
+  index: Int,
+) -> Bool {
+  0 <= index < word.size
+    and word[index] == vowel.letter
+    and every i in 0..word.size {
+      i == index or consonant(board, spot, reading, i - index) == some(word[i])
+    }
+    and consonant(board, spot, reading, -index - 1) is none
+    and consonant(board, spot, reading, word.size - index) is none
+}
+
+pub spec fn completes(board: Board, spot: Spot, vowel: Vowel, word: [u8]) -> Bool {
+  any index in 0..word.size {
+    spells(board, spot, vowel, :right, word, index)
+      or spells(board, spot, vowel, :down, word, index)
+  }
+}
+
 // Returns the word that `vowel` would complete on `spot`. If there's one each way, a proofreader
 // reads the one across.
 pub fn word_at(board: Board, spot: Spot, vowel: Vowel, list: WordList) -> Word? {
+  claim if result is some(word) { list.all.has(word) and completes(board, spot, vowel, word) }
+  claim if result is none {
+    every word in list.all { not completes(board, spot, vowel, word) }
+  }
+
   across = run_through(board, spot, vowel, :right)
   if list.all.has(across) { return across }
   down = run_through(board, spot, vowel, :down)
@@ -13,6 +49,11 @@ pub fn word_at(board: Board, spot: Spot, vowel: Vowel, list: WordList) -> Word? 
 
 // Returns the entire unbroken run of letters that `vowel` would be part of.
 fn run_through(board: Board, spot: Spot, vowel: Vowel, reading: Direction) -> Word {
+  claim any index in 0..result.size { spells(board, spot, vowel, reading, result, index) }
+  claim every word: Word, index: Int {
+    if spells(board, spot, vowel, reading, word, index) { word == result }
+  }
+
   consonants_from(board, spot, reading.opposite()).reversed()
     + [vowel.letter]
     + consonants_from(board, spot, reading)
@@ -20,6 +61,9 @@ fn run_through(board: Board, spot: Spot, vowel: Vowel, reading: Direction) -> Wo
 
 // Returns the consonants next to `spot` in one direction, nearest first, as far as the first gap.
 fn consonants_from(board: Board, spot: Spot, direction: Direction) -> List<u8> {
+  claim every i in 0..result.size { consonant(board, spot, direction, i + 1) == some(result[i]) }
+  claim consonant(board, spot, direction, result.size + 1) is none
+
   var letters = List<u8>()
   while board.at(spot.toward(direction, letters.size + 1)).letter() is some(letter) {
     letters.push(letter)
