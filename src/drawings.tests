@@ -2,8 +2,8 @@
 import ./grid { Board, Spot, Tile }
 import ./scene { Move, Scene }
 
-// `#` is a wall, a capital is a fixed consonant and `@` is where she stands. Anything else is
-// pavement.
+// `#` is a wall, a capital is a fixed consonant, a small letter is a loose one and `@` is where she
+// stands. Anything else is pavement.
 pub fn drawn(rows: [Str]) -> Scene {
   var board = Board.new(), start = Spot { x: 0, y: 0 }
   for y, row in rows {
@@ -20,6 +20,7 @@ fn tile_for(symbol: u8) -> Tile {
   match symbol {
     '#' => :wall
     'A'..='Z' => :fixed(symbol)
+    'a'..='z' => :loose(symbol.upper_ascii())
     else => :pavement
   }
 }

@@ -26,11 +26,11 @@ pub fn Spot.toward(self, direction: Direction, steps: Int = 1) -> Spot {
 
 pub fn Spot.is_on_board(self) -> Bool { 0 <= @x < width and 0 <= @y < height }
 
-pub type Tile = wall | pavement | fixed(u8)
+pub type Tile = wall | pavement | fixed(u8) | loose(u8)
 
 pub fn Tile.letter(self) -> u8? {
   match self {
-    :fixed(letter) => letter
+    :fixed(letter) | :loose(letter) => letter
     :wall | :pavement => none
   }
 }
@@ -63,4 +63,24 @@ pub fn Board.pave_around(edit self, center: Spot, reach: Int) {
   for y in center.y - reach..=center.y + reach {
     for x in center.x - reach..=center.x + reach { @put(Spot { x, y }, :pavement) }
   }
+}
+
+// Moves the loose consonant on `spot` by one cell, if there is one and it has pavement to move to.
+pub fn Board.push(edit self, spot: Spot, direction: Direction) -> Bool {
+  spec beyond = spot.toward(direction)
+  claim result == ((old self).at(spot) is :loose(_) and (old self).at(beyond) is :pavement)
+  claim if result {
+    @at(spot) is :pavement and @at(beyond) == (old self).at(spot)
+  }
+
+  claim every other: Spot {
+    if not result or (other != spot and other != beyond) { @at(other) == (old self).at(other) }
+  }
+
+  target = spot.toward(direction)
+  :loose(letter) = @at(spot) else return false
+  if @at(target) is not :pavement { return false }
+  @put(spot, :pavement)
+  @put(target, :loose(letter))
+  true
 }

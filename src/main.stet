@@ -36,7 +36,7 @@ fn main() -> u8 {
   var board = Board.new()
   board.pave_around(start, 8)
   board.put(Spot { x: 11, y: 6 }, :fixed('C'))
-  board.put(Spot { x: 13, y: 6 }, :fixed('T'))
+  board.put(Spot { x: 13, y: 7 }, :loose('T'))
   var current = Scene.new(board, start)
   ending = run_on_screen(edit current, WordList.built_in()) catch e {
     return io.report(1, "vowel: can't use the terminal: {e}")

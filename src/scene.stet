@@ -26,6 +26,11 @@ pub fn Scene.play(edit self, move: Move) {
 
 fn Scene.step(edit self, direction: Direction) {
   next = @spot.toward(direction)
-  if @board.at(next) is not :pavement { fail Refusal.blocked }
+  match @board.at(next) {
+    :pavement => {}
+    :wall | :fixed(_) => fail Refusal.blocked
+    :loose(_) => if not @board.push(next, direction) { fail Refusal.blocked }
+  }
+
   @spot = next
 }

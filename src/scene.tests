@@ -8,3 +8,19 @@ test "a step or a wait takes one turn" {
 test "walls, fixed consonants and the edge of the board stop her" {
   expect after(drawn(["@#", "T."]), each(">", "<", "^", "v")) fails :blocked
 }
+
+test "she pushes a loose consonant ahead of her" {
+  pushed = after(drawn(["@t.."]), ">>")
+  expect pushed.board == drawn(["..@t"]).board and pushed.spot == Spot { x: 2, y: 0 }
+}
+
+test "a consonant can't be pushed into a wall, into another or off the board" {
+  expect after(drawn([each("@t#", "@ts.", "@tS.")]), ">") fails :blocked
+  expect after(drawn(["t@"]), "<") fails :blocked
+}
+
+test "a push can make a word, and can spoil one" {
+  list = WordList.parse("cat at")
+  expect after(drawn(["..@", "..t", "C.."]), "v<v").word(list) == some(copy "CAT".bytes)
+  expect after(drawn(["...@", "...s", "C.T."]), "v<<v").word(list) is none
+}

@@ -7,6 +7,7 @@ const cell_columns = 3
 
 const wall_style = Style { color: :numbered(239) }
 const fixed_style = Style { color: :numbered(230), bold: true }
+const loose_style = Style { color: :numbered(215), bold: true }
 const her_style = Style { color: :numbered(16), background: :numbered(231), bold: true }
 
 data Cell { text: Text, style: Style = Style {} }
@@ -34,5 +35,6 @@ fn cell_at(scene: Scene, spot: Spot) -> Cell {
     :wall => Cell { text: "▒▒▒", style: wall_style }
     :pavement => Cell { text: "   " }
     :fixed(letter) => Cell { text: " {Char(letter)} ", style: fixed_style }
+    :loose(letter) => Cell { text: "[{Char(letter)}]", style: loose_style }
   }
 }
