@@ -1,9 +1,10 @@
 // Builds scenes for tests from drawings, with one character for each cell.
 import ./grid { Board, Spot, Tile }
 import ./scene { Move, Scene }
+import ./words
 
-// `#` is a wall, a capital is a fixed consonant, a small letter is a loose one and `@` is where she
-// stands. Anything else is pavement.
+// `#` is a wall, `$` is the gate and `@` is where she stands. A capital vowel is in a cage, any
+// other capital is a fixed consonant, and a small letter is a loose one. Anything else is pavement.
 pub fn drawn(rows: [Str]) -> Scene {
   var board = Board.new(), start = Spot { x: 0, y: 0 }
   for y, row in rows {
@@ -13,19 +14,21 @@ pub fn drawn(rows: [Str]) -> Scene {
     }
   }
 
-  Scene.new(board, start)
+  Scene.new(board, start, [])
 }
 
 fn tile_for(symbol: u8) -> Tile {
+  if words.vowel_for(symbol) is some(vowel) { return :cage(vowel) }
   match symbol {
     '#' => :wall
+    '$' => :gate
     'A'..='Z' => :fixed(symbol)
     'a'..='z' => :loose(symbol.upper_ascii())
     else => :pavement
   }
 }
 
-// Plays `<`, `>`, `^` and `v` as steps, and `.` as a wait.
+// Plays `<`, `>`, `^` and `v` as steps, a capital vowel as a change of disguise, and `.` as a wait.
 pub fn after(take start: Scene, moves: Str) -> Scene {
   var current = start
   for symbol in moves.bytes { current.play(move_for(symbol)) }
@@ -33,6 +36,7 @@ pub fn after(take start: Scene, moves: Str) -> Scene {
 }
 
 fn move_for(symbol: u8) -> Move {
+  if words.vowel_for(symbol) is some(vowel) { return :wear(vowel) }
   match symbol {
     '<' => :step(:left)
     '>' => :step(:right)

@@ -1,4 +1,5 @@
 // The ground that a street is drawn on: cells, directions, and what each cell holds.
+import ./words { Vowel }
 
 // At three columns to a cell, this and five rows of text fit a terminal of 80 by 24.
 pub const width = 25
@@ -26,12 +27,13 @@ pub fn Spot.toward(self, direction: Direction, steps: Int = 1) -> Spot {
 
 pub fn Spot.is_on_board(self) -> Bool { 0 <= @x < width and 0 <= @y < height }
 
-pub type Tile = wall | pavement | fixed(u8) | loose(u8)
+pub type Tile = wall | pavement | fixed(u8) | loose(u8) | cage(Vowel) | gate
 
+// A vowel behind bars isn't part of any word.
 pub fn Tile.letter(self) -> u8? {
   match self {
     :fixed(letter) | :loose(letter) => letter
-    :wall | :pavement => none
+    :wall | :pavement | :cage(_) | :gate => none
   }
 }
 
@@ -56,6 +58,16 @@ pub fn Board.put(edit self, spot: Spot, tile: Tile) {
   require spot.is_on_board()
 
   @tiles[spot.y * width + spot.x] = tile
+}
+
+// Returns a vowel that's still in its cage.
+pub fn Board.captive(self) -> Vowel? {
+  claim if result is none {
+    every spot: Spot { @at(spot) is not :cage(_) }
+  }
+
+  :cage(vowel) = (try @tiles.first_where(tile => tile is :cage(_))) else return none
+  vowel
 }
 
 // Paves every cell that's at most `reach` from `center`, both across and down.

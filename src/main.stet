@@ -37,7 +37,9 @@ fn main() -> u8 {
   board.pave_around(start, 8)
   board.put(Spot { x: 11, y: 6 }, :fixed('C'))
   board.put(Spot { x: 13, y: 7 }, :loose('T'))
-  var current = Scene.new(board, start)
+  board.put(Spot { x: 6, y: 12 }, :cage(:o))
+  board.put(Spot { x: 20, y: 9 }, :gate)
+  var current = Scene.new(board, start, [])
   ending = run_on_screen(edit current, WordList.built_in()) catch e {
     return io.report(1, "vowel: can't use the terminal: {e}")
   }

@@ -1,23 +1,52 @@
 // One street as it stands, and the rules of a turn. This module knows nothing about the screen.
 import ./grid { Board, Direction, Spot }
 import ./hiding
-import ./words { Word, WordList }
+import ./words { Vowel, Word, WordList }
 
-pub type Move = step(Direction) | wait
+pub type Move = step(Direction) | wear(Vowel) | wait
 
 // Why a move can't be made. A refused move doesn't take a turn.
-pub type Refusal = blocked
+pub type Refusal = blocked | gate_locked | not_freed | already_worn | over
 
-pub type Scene { pub readonly board: Board, pub readonly spot: Spot, pub readonly turns: Int = 0 }
+pub type Outcome = at_large | escaped
 
-pub fn Scene.new(take board: Board, start: Spot) -> Scene { Scene { board, spot: start } }
+pub type Scene {
+  pub readonly board: Board,
+  pub readonly spot: Spot,
+  pub readonly worn: Vowel = :a,
+  pub readonly freed: List<Vowel>,
+  pub readonly turns: Int = 0,
+  pub readonly outcome: Outcome = :at_large,
+}
+  // She only wears her own face, or that of a vowel that she has freed.
+  claim @worn == :a or @freed.has(@worn)
+
+// `freed` has the vowels that she freed on earlier streets.
+pub fn Scene.new(take board: Board, start: Spot, take freed: List<Vowel>) -> Scene {
+  Scene { board, spot: start, freed }
+}
 
 // Returns the word that she's hiding in.
-pub fn Scene.word(self, list: WordList) -> Word? { hiding.word_at(@board, @spot, :a, list) }
+pub fn Scene.word(self, list: WordList) -> Word? { hiding.word_at(@board, @spot, @worn, list) }
+
+pub fn Scene.can_wear(self, vowel: Vowel) -> Bool { vowel == :a or @freed.has(vowel) }
 
 pub fn Scene.play(edit self, move: Move) {
+  claim if fails { identical(self, old self) }
+
+  // A vowel is only freed by reaching its cage, and nobody is left behind.
+  claim every vowel: Vowel {
+    @freed.has(vowel)
+      == ((old @freed).has(vowel)
+        or succeeds and move is :step(_) and (old @board).at(@spot) == :cage(vowel))
+  }
+
+  claim if succeeds and @outcome == :escaped { @board.captive() is none }
+
+  if @outcome is not :at_large { fail Refusal.over }
   match move {
     :step(direction) => @step(direction)
+    :wear(vowel) => @wear(vowel)
     :wait => {}
   }
 
@@ -30,7 +59,21 @@ fn Scene.step(edit self, direction: Direction) {
     :pavement => {}
     :wall | :fixed(_) => fail Refusal.blocked
     :loose(_) => if not @board.push(next, direction) { fail Refusal.blocked }
+    :cage(vowel) => {
+      @board.put(next, :pavement)
+      @freed.push(vowel)
+    }
+    :gate => {
+      if @board.captive() is not none { fail Refusal.gate_locked }
+      @outcome = :escaped
+    }
   }
 
   @spot = next
+}
+
+fn Scene.wear(edit self, vowel: Vowel) {
+  if not @can_wear(vowel) { fail Refusal.not_freed }
+  if vowel == @worn { fail Refusal.already_worn }
+  @worn = vowel
 }

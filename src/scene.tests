@@ -24,3 +24,25 @@ test "a push can make a word, and can spoil one" {
   expect after(drawn(["..@", "..t", "C.."]), "v<v").word(list) == some(copy "CAT".bytes)
   expect after(drawn(["...@", "...s", "C.T."]), "v<<v").word(list) is none
 }
+
+test "a vowel becomes a disguise once she has reached its cage" {
+  street = drawn(["@O.", "C.T"])
+  expect after(street, "O") fails :not_freed
+  expect after(street, ">E") fails :not_freed
+  disguised = after(street, ">Ov")
+  expect disguised.word(WordList.parse("cot")) == some(copy "COT".bytes) and disguised.turns == 3
+  expect after(disguised, "A").worn == :a
+  expect after(disguised, "O") fails :already_worn
+}
+
+test "a cage isn't part of a word, and nothing can be pushed into a cage or the gate" {
+  expect drawn(["C@TE"]).word(WordList.parse("cat")) is not none
+  expect after(drawn([each("@tE", "@t$")]), ">") fails :blocked
+}
+
+test "the gate is locked until the vowel is free, and ends the street" {
+  street = drawn(["E@$"])
+  expect after(street, ">") fails :gate_locked
+  expect after(street, "<>>").outcome == :escaped
+  expect after(street, "<>><") fails :over
+}

@@ -8,6 +8,8 @@ const cell_columns = 3
 const wall_style = Style { color: :numbered(239) }
 const fixed_style = Style { color: :numbered(230), bold: true }
 const loose_style = Style { color: :numbered(215), bold: true }
+const goal_style = Style { color: :numbered(16), background: :numbered(213), bold: true }
+const locked_style = Style { color: :numbered(213) }
 const her_style = Style { color: :numbered(16), background: :numbered(231), bold: true }
 
 data Cell { text: Text, style: Style = Style {} }
@@ -30,11 +32,17 @@ fn origin(room: Int, size: Int, focus: Int) -> Int {
 }
 
 fn cell_at(scene: Scene, spot: Spot) -> Cell {
-  if spot == scene.spot { return Cell { text: "(A)", style: her_style } }
+  if spot == scene.spot {
+    return Cell { text: "({scene.worn.text()})", style: her_style }
+  }
+
   match scene.board.at(spot) {
     :wall => Cell { text: "▒▒▒", style: wall_style }
     :pavement => Cell { text: "   " }
     :fixed(letter) => Cell { text: " {Char(letter)} ", style: fixed_style }
     :loose(letter) => Cell { text: "[{Char(letter)}]", style: loose_style }
+    :cage(vowel) => Cell { text: "|{vowel.text()}|", style: goal_style }
+    :gate if scene.board.captive() is none => Cell { text: "OUT", style: goal_style }
+    :gate => Cell { text: "###", style: locked_style }
   }
 }

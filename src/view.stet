@@ -10,13 +10,13 @@ pub fn show(edit current: Scene, list: WordList) {
   ui.label("A Vowel at Large   turn {current.turns}", align: :center)
   ui.canvas((edit frame) => street_view.draw(edit frame, current))
   ui.label(status(current, list), align: :center)
-  ui.label("arrows move   space wait   q quit", align: :center)
+  ui.label("arrows move   a e i o u disguise   space wait   q quit", align: :center)
 
   if ui.is_pressed(:char('q')) { ui.quit() }
   ui.intercept_keys(event => {
     :key(key, :plain) = event else return false
     move = move_for(key) else return false
-    current.play(move) catch :blocked {}
+    current.play(move) catch _ {}
     true
   })
 }
@@ -31,6 +31,11 @@ table move_for(key: Key) -> Move? {
   :right or :char('l')     => Move.step(:right)
   :up or :char('k')        => Move.step(:up)
   :down or :char('j')      => Move.step(:down)
+  :char('a')               => Move.wear(:a)
+  :char('e')               => Move.wear(:e)
+  :char('i')               => Move.wear(:i)
+  :char('o')               => Move.wear(:o)
+  :char('u')               => Move.wear(:u)
   :char(' ') or :char('.') => Move.wait
   else                     => none
 }

@@ -21,6 +21,11 @@ test "the screen names the word that she's in" {
   expect screen_after([".@.", "C.T"], "jk").contains("in the open")
 }
 
+test "a vowel's key puts on that disguise, once it's free" {
+  expect screen_after(["#@O$"], "o").contains("(A)|O|###")
+  expect screen_after(["#@O$"], "lo").contains("   (O)OUT")
+}
+
 test "a small screen scrolls to follow her" {
   expect screen_after(["@" + ".".repeat(23)], "l".repeat(23), (20, 8)).contains("   (A)▒▒▒")
 }
