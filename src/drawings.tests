@@ -1,10 +1,12 @@
 // Builds scenes for tests from drawings, with one character for each cell.
-import ./grid { Board, Spot, Tile }
+import ./grid { Board, Direction, Spot, Tile }
 import ./scene { Move, Scene }
-import ./words
+import ./proofreader { Beat, Proofreader }
+import ./words { WordList }
 
 // `#` is a wall, `$` is the gate and `@` is where she stands. A capital vowel is in a cage, any
 // other capital is a fixed consonant, and a small letter is a loose one. Anything else is pavement.
+// An arrow, such as `>`, is a proofreader whose beat goes on for as long as there are `-` cells.
 pub fn drawn(rows: [Str]) -> Scene {
   var board = Board.new(), start = Spot { x: 0, y: 0 }
   for y, row in rows {
@@ -14,14 +16,38 @@ pub fn drawn(rows: [Str]) -> Scene {
     }
   }
 
-  Scene.new(board, start, [])
+  var scene = Scene.new(board, start, [])
+  for y, row in rows {
+    for x, symbol in row.bytes {
+      if symbol is '<' | '>' | '^' | 'v' and move_for(symbol) is :step(heading) {
+        scene.post(Proofreader.new(beat_from(rows, Spot { x, y }, heading)))
+      }
+    }
+  }
+
+  scene
 }
+
+fn beat_from(rows: [Str], start: Spot, heading: Direction) -> Beat {
+  var steps = 0
+  loop {
+    next = start.toward(heading, steps + 1)
+    if rows.get(next.y).map(row => row.get(next.x) == '-') != true {
+      return Beat { start, heading, steps }
+    }
+
+    steps += 1
+  }
+}
+
+pub fn few_words() -> WordList { WordList.parse("cat cot cats at bag") }
 
 fn tile_for(symbol: u8) -> Tile {
   if words.vowel_for(symbol) is some(vowel) { return :cage(vowel) }
   match symbol {
     '#' => :wall
     '$' => :gate
+    'v' => :pavement
     'A'..='Z' => :fixed(symbol)
     'a'..='z' => :loose(symbol.upper_ascii())
     else => :pavement
@@ -31,7 +57,7 @@ fn tile_for(symbol: u8) -> Tile {
 // Plays `<`, `>`, `^` and `v` as steps, a capital vowel as a change of disguise, and `.` as a wait.
 pub fn after(take start: Scene, moves: Str) -> Scene {
   var current = start
-  for symbol in moves.bytes { current.play(move_for(symbol)) }
+  for symbol in moves.bytes { current.play(move_for(symbol), few_words()) }
   current
 }
 

@@ -25,6 +25,11 @@ pub fn Spot.toward(self, direction: Direction, steps: Int = 1) -> Spot {
   Spot { x: @x + direction.dx * steps, y: @y + direction.dy * steps }
 }
 
+// Returns how far ahead `other` is for someone who faces that way. It's negative if it's behind.
+pub fn Spot.distance_along(self, direction: Direction, other: Spot) -> Int {
+  (other.x - @x) * direction.dx + (other.y - @y) * direction.dy
+}
+
 pub fn Spot.is_on_board(self) -> Bool { 0 <= @x < width and 0 <= @y < height }
 
 pub type Tile = wall | pavement | fixed(u8) | loose(u8) | cage(Vowel) | gate

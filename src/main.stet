@@ -7,6 +7,7 @@ import screen_io { ScreenIo }
 import terminal
 import extra/term_ui as ui
 import ./grid { Board, Spot }
+import ./proofreader { Beat, Proofreader }
 import ./scene { Scene }
 import ./view
 import ./words { WordList }
@@ -40,6 +41,7 @@ fn main() -> u8 {
   board.put(Spot { x: 6, y: 12 }, :cage(:o))
   board.put(Spot { x: 20, y: 9 }, :gate)
   var current = Scene.new(board, start, [])
+  current.post(Proofreader(Beat { start: Spot { x: 5, y: 3 }, heading: :right, steps: 14 }))
   ending = run_on_screen(edit current, WordList.built_in()) catch e {
     return io.report(1, "vowel: can't use the terminal: {e}")
   }

@@ -1,6 +1,7 @@
 // One street as it stands, and the rules of a turn. This module knows nothing about the screen.
 import ./grid { Board, Direction, Spot }
 import ./hiding
+import ./proofreader { Proofreader }
 import ./words { Vowel, Word, WordList }
 
 pub type Move = step(Direction) | wear(Vowel) | wait
@@ -8,13 +9,14 @@ pub type Move = step(Direction) | wear(Vowel) | wait
 // Why a move can't be made. A refused move doesn't take a turn.
 pub type Refusal = blocked | gate_locked | not_freed | already_worn | over
 
-pub type Outcome = at_large | escaped
+pub type Outcome = at_large | caught | escaped
 
 pub type Scene {
   pub readonly board: Board,
   pub readonly spot: Spot,
   pub readonly worn: Vowel = :a,
   pub readonly freed: List<Vowel>,
+  pub readonly proofreaders: List<Proofreader> = [],
   pub readonly turns: Int = 0,
   pub readonly outcome: Outcome = :at_large,
 }
@@ -26,12 +28,20 @@ pub fn Scene.new(take board: Board, start: Spot, take freed: List<Vowel>) -> Sce
   Scene { board, spot: start, freed }
 }
 
+pub fn Scene.post(edit self, take reader: Proofreader) { @proofreaders.push(reader) }
+
 // Returns the word that she's hiding in.
 pub fn Scene.word(self, list: WordList) -> Word? { hiding.word_at(@board, @spot, @worn, list) }
 
 pub fn Scene.can_wear(self, vowel: Vowel) -> Bool { vowel == :a or @freed.has(vowel) }
 
-pub fn Scene.play(edit self, move: Move) {
+pub fn Scene.is_watched(self, spot: Spot) -> Bool {
+  @proofreaders.any(reader => reader.sees(@board, spot))
+}
+
+// Plays one turn: she moves, the proofreaders look, and then they walk. So the cells that they're
+// watching before her move are the ones that it has to reckon with.
+pub fn Scene.play(edit self, move: Move, list: WordList) {
   claim if fails { identical(self, old self) }
 
   // A vowel is only freed by reaching its cage, and nobody is left behind.
@@ -43,6 +53,12 @@ pub fn Scene.play(edit self, move: Move) {
 
   claim if succeeds and @outcome == :escaped { @board.captive() is none }
 
+  // She's caught exactly when she's seen outside a word, unless she has just left by the gate.
+  claim if succeeds and @outcome != :escaped {
+    (@outcome == :caught)
+      == (@word(list) is none and any reader in old @proofreaders { reader.sees(@board, @spot) })
+  }
+
   if @outcome is not :at_large { fail Refusal.over }
   match move {
     :step(direction) => @step(direction)
@@ -51,14 +67,29 @@ pub fn Scene.play(edit self, move: Move) {
   }
 
   @turns += 1
+  if @outcome is :escaped { return }
+  if @word(list) is none and @is_watched(@spot) {
+    @outcome = :caught
+    return
+  }
+
+  for edit reader in @proofreaders { reader.patrol(@board, @spot) }
+}
+
+fn Scene.has_proofreader_on(self, spot: Spot) -> Bool {
+  @proofreaders.any(reader => reader.spot == spot)
 }
 
 fn Scene.step(edit self, direction: Direction) {
   next = @spot.toward(direction)
+  if @has_proofreader_on(next) { fail Refusal.blocked }
   match @board.at(next) {
     :pavement => {}
     :wall | :fixed(_) => fail Refusal.blocked
-    :loose(_) => if not @board.push(next, direction) { fail Refusal.blocked }
+    :loose(_) => {
+      if @has_proofreader_on(next.toward(direction)) { fail Refusal.blocked }
+      if not @board.push(next, direction) { fail Refusal.blocked }
+    }
     :cage(vowel) => {
       @board.put(next, :pavement)
       @freed.push(vowel)

@@ -46,3 +46,30 @@ test "the gate is locked until the vowel is free, and ends the street" {
   expect after(street, "<>>").outcome == :escaped
   expect after(street, "<>><") fails :over
 }
+
+test "she's caught in the open, and overlooked in a word" {
+  street = drawn(["..@..", ".C.T.", ".....", ".....", "..-..", "..^.."])
+  expect after(street, ".").outcome == :at_large
+  expect after(street, "v").outcome == :at_large
+  expect after(street, "vv").outcome == :caught
+  expect after(street, "vv^") fails :over
+}
+
+test "a longer run that isn't a word doesn't hide her" {
+  expect after(drawn(["C@T.<"]), ".").outcome == :at_large
+  expect after(drawn(["C@TX<"]), ".").outcome == :caught
+}
+
+test "she can follow him, and has one move to get away when he turns" {
+  expect after(drawn(["@>--"]), ".>>").outcome == :at_large
+  expect after(drawn(["@>--"]), ".>>.").outcome == :caught
+  expect after(drawn([".@..>-"]), "..<").outcome == :at_large
+}
+
+test "she can't step on him, or push a letter onto him" {
+  expect after(drawn([each("@>", "@t>")]), ">") fails :blocked
+}
+
+test "reaching the gate is an escape, even under his nose" {
+  expect after(drawn(["@$.<"]), ">").outcome == :escaped
+}

@@ -1,6 +1,6 @@
 // Draws a street, with three columns to a cell. Color only repeats what the characters say.
-import extra/tui { Frame, Style }
-import ./grid { Spot }
+import extra/tui { Color, Frame, Style }
+import ./grid { Direction, Spot }
 import ./scene { Scene }
 
 const cell_columns = 3
@@ -11,6 +11,12 @@ const loose_style = Style { color: :numbered(215), bold: true }
 const goal_style = Style { color: :numbered(16), background: :numbered(213), bold: true }
 const locked_style = Style { color: :numbered(213) }
 const her_style = Style { color: :numbered(16), background: :numbered(231), bold: true }
+
+const caught_style = Style { color: :numbered(231), background: :numbered(160), bold: true }
+const proofreader_style = Style { color: :numbered(231), background: :numbered(124), bold: true }
+const beat_style = Style { color: :numbered(131) }
+const lamplight = Color.numbered(58)
+const lamplight_style = Style { color: :numbered(143) }
 
 data Cell { text: Text, style: Style = Style {} }
 
@@ -33,12 +39,35 @@ fn origin(room: Int, size: Int, focus: Int) -> Int {
 
 fn cell_at(scene: Scene, spot: Spot) -> Cell {
   if spot == scene.spot {
-    return Cell { text: "({scene.worn.text()})", style: her_style }
+    style = if scene.outcome is :caught { caught_style } else { her_style }
+    return Cell { text: "({scene.worn.text()})", style }
   }
 
+  if scene.proofreaders.first_where(reader => reader.spot == spot) is some(reader) {
+    return Cell { text: pilcrow(reader.facing), style: proofreader_style }
+  }
+
+  is_lit = scene.is_watched(spot)
+  var cell = ground(scene, spot, is_lit)
+  if is_lit and cell.style.background is :usual { cell.style.background = lamplight }
+  cell
+}
+
+table pilcrow(facing: Direction) -> Str {
+  :left  => "<¶ "
+  :right => " ¶>"
+  :up    => " ¶^"
+  :down  => " ¶v"
+}
+
+fn ground(scene: Scene, spot: Spot, is_lit: Bool) -> Cell {
   match scene.board.at(spot) {
     :wall => Cell { text: "▒▒▒", style: wall_style }
-    :pavement => Cell { text: "   " }
+    :pavement if scene.proofreaders.any(reader => reader.beat.covers(spot)) => Cell {
+      text: if is_lit { " : " } else { " - " },
+      style: beat_style,
+    }
+    :pavement => Cell { text: if is_lit { " · " } else { "   " }, style: lamplight_style }
     :fixed(letter) => Cell { text: " {Char(letter)} ", style: fixed_style }
     :loose(letter) => Cell { text: "[{Char(letter)}]", style: loose_style }
     :cage(vowel) => Cell { text: "|{vowel.text()}|", style: goal_style }

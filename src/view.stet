@@ -16,12 +16,13 @@ pub fn show(edit current: Scene, list: WordList) {
   ui.intercept_keys(event => {
     :key(key, :plain) = event else return false
     move = move_for(key) else return false
-    current.play(move) catch _ {}
+    current.play(move, list) catch _ {}
     true
   })
 }
 
 fn status(current: Scene, list: WordList) -> Text {
+  if current.outcome is :caught { return "Caught!" }
   word = current.word(list) else return "You're in the open."
   "You're hidden in {word.utf8_lossy()}."
 }

@@ -26,6 +26,12 @@ test "a vowel's key puts on that disguise, once it's free" {
   expect screen_after(["#@O$"], "lo").contains("   (O)OUT")
 }
 
+test "a proofreader's beat and sight are shown" {
+  expect screen_after(["#@.>--...#"], "").contains("(A)    ¶> :  :  ·  ·    ▒")
+  expect screen_after(["#@.>--...#"], "  ").contains("(A)    -  -  ¶> ·  ·  · ▒")
+  expect screen_after(["#@.<#"], " ").contains("Caught!")
+}
+
 test "a small screen scrolls to follow her" {
   expect screen_after(["@" + ".".repeat(23)], "l".repeat(23), (20, 8)).contains("   (A)▒▒▒")
 }

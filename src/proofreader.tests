@@ -1,0 +1,55 @@
+import ./drawings { drawn }
+
+// Draws the top left of the board, with `P` for him and `*` for each cell that he sees.
+fn sight(reader: Proofreader, board: Board, columns: Int, rows: Int) -> List<Text> {
+  List.filled_by(
+    rows,
+    y => List
+      .filled_by(columns, x => {
+        spot = Spot { x, y }
+        if spot == reader.spot { "P" } else if reader.sees(board, spot) { "*" } else { "." }
+      })
+      .join(""),
+  )
+}
+
+fn standing_at(x: Int, y: Int, heading: Direction) -> Proofreader {
+  Proofreader.new(Beat { start: Spot { x, y }, heading, steps: 2 })
+}
+
+test "he sees a half circle" {
+  square = drawn(List.filled(7, ".".repeat(11)).map(row => row[..])).board
+  expect sight(standing_at(5, 1, :down), square, 11, 7) == [
+    "...........",
+    ".****P****.",
+    ".*********.",
+    ".*********.",
+    "..*******..",
+    "...*****...",
+    "...........",
+  ]
+}
+
+test "a wall blocks his view, and a letter doesn't" {
+  expect sight(standing_at(0, 0, :right), drawn([".Ts..."]).board, 6, 1) == ["P****."]
+  expect sight(standing_at(0, 0, :right), drawn(["..#..."]).board, 6, 1) == ["P*...."]
+}
+
+// Returns his column after each of eight turns.
+fn walk(row: Str, her: Spot) -> List<Int> {
+  var reader = standing_at(1, 0, :right)
+  board = drawn([row]).board
+  List.filled_by(8, _ => {
+    reader.patrol(board, her)
+    reader.spot.x
+  })
+}
+
+test "he paces his beat, and takes a turn to turn around" {
+  expect walk(".....", Spot { x: 4, y: 0 }) == [2, 3, 3, 2, 1, 1, 2, 3]
+}
+
+test "he turns back at a letter or at her" {
+  expect walk("...t.", Spot { x: 4, y: 0 }) == [2, 2, 1, 1, 2, 2, 1, 1]
+  expect walk(".....", Spot { x: 3, y: 0 }) == [2, 2, 1, 1, 2, 2, 1, 1]
+}
