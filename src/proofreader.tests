@@ -49,6 +49,24 @@ test "he paces his beat, and takes a turn to turn around" {
   expect walk(".....", Spot { x: 4, y: 0 }) == [2, 3, 3, 2, 1, 1, 2, 3]
 }
 
+test "when suspicious he stands and looks all around, and then sees further for good" {
+  board = drawn([".".repeat(12)]).board
+  her = Spot { x: 8, y: 0 }
+  var reader = standing_at(4, 0, :right)
+  reader.take_turn(board, her, copy "CAT".bytes)
+  expect sight(reader, board, 12, 1) == [".....P****.."]
+
+  reader.take_turn(board, her, copy "COT".bytes)
+  for _ in 0..4 {
+    expect sight(reader, board, 12, 1) == ["*****P*****."]
+    reader.take_turn(board, her, copy "COT".bytes)
+  }
+
+  expect sight(reader, board, 12, 1) == [".....P*****."]
+  reader.take_turn(board, her, copy "COT".bytes)
+  expect sight(reader, board, 12, 1) == ["......P*****"]
+}
+
 test "he turns back at a letter or at her" {
   expect walk("...t.", Spot { x: 4, y: 0 }) == [2, 2, 1, 1, 2, 2, 1, 1]
   expect walk(".....", Spot { x: 3, y: 0 }) == [2, 2, 1, 1, 2, 2, 1, 1]

@@ -39,6 +39,8 @@ pub fn Scene.is_watched(self, spot: Spot) -> Bool {
   @proofreaders.any(reader => reader.sees(@board, spot))
 }
 
+pub fn Scene.suspicions(self) -> Int { @proofreaders.sum(reader => reader.suspicions) }
+
 // Plays one turn: she moves, the proofreaders look, and then they walk. So the cells that they're
 // watching before her move are the ones that it has to reckon with.
 pub fn Scene.play(edit self, move: Move, list: WordList) {
@@ -59,6 +61,13 @@ pub fn Scene.play(edit self, move: Move, list: WordList) {
       == (@word(list) is none and any reader in old @proofreaders { reader.sees(@board, @spot) })
   }
 
+  claim @proofreaders.size == (old @proofreaders).size
+  claim if succeeds and @outcome == :at_large {
+    every i, reader in @proofreaders {
+      reader.follows((old @proofreaders)[i], @board, @spot, @word(list))
+    }
+  }
+
   if @outcome is not :at_large { fail Refusal.over }
   match move {
     :step(direction) => @step(direction)
@@ -68,12 +77,13 @@ pub fn Scene.play(edit self, move: Move, list: WordList) {
 
   @turns += 1
   if @outcome is :escaped { return }
-  if @word(list) is none and @is_watched(@spot) {
+  word = @word(list)
+  if word is none and @is_watched(@spot) {
     @outcome = :caught
     return
   }
 
-  for edit reader in @proofreaders { reader.patrol(@board, @spot) }
+  for edit reader in @proofreaders { reader.take_turn(@board, @spot, word) }
 }
 
 fn Scene.has_proofreader_on(self, spot: Spot) -> Bool {

@@ -1,4 +1,4 @@
-import ./drawings { after, drawn }
+import ./drawings { after, drawn, few_words }
 
 test "a step or a wait takes one turn" {
   moved = after(drawn(["@..", "..."]), ">v.><^")
@@ -72,4 +72,46 @@ test "she can't step on him, or push a letter onto him" {
 
 test "reaching the gate is an escape, even under his nose" {
   expect after(drawn(["@$.<"]), ">").outcome == :escaped
+}
+
+// She's in CAT with the O freed, and he has yet to read it. He's walking toward her.
+fn cat_ahead() -> Scene { after(drawn(["@O.......", "C.T.----<"]), ">v") }
+
+test "the first word that he sees on a cell never troubles him, and nor does the same one again" {
+  expect after(cat_ahead(), ".".repeat(30)).suspicions() == 0
+  expect after(cat_ahead(), "O" + ".".repeat(30)).suspicions() == 0
+}
+
+test "a change of disguise that he sees makes him suspicious once, and doesn't catch her" {
+  changed = after(cat_ahead(), "..O" + ".".repeat(30))
+  expect changed.suspicions() == 1 and changed.outcome == :at_large
+  expect after(changed, "A" + ".".repeat(30)).suspicions() == 2
+}
+
+test "he remembers a word while his back is turned, and while it's gone" {
+  unwatched = after(cat_ahead(), ".....^Ov")
+  expect unwatched.suspicions() == 0
+  expect after(unwatched, "....").suspicions() == 1
+  expect after(cat_ahead(), ".....OA......").suspicions() == 0
+}
+
+test "a different word on another cell doesn't trouble him" {
+  both = after(drawn(["@O.....", "C.T....", "C.T---<"]), ">v")
+  expect after(both, "...Ov......").proofreaders[0].memory.size == 2
+  expect after(both, "...Ov......").suspicions() == 0
+}
+
+test "a pushed letter that changes the word makes him suspicious" {
+  street = drawn(["....", "...s", "C@T..------<"])
+  pushed = after(street, ".......^^>>v<<v")
+  expect pushed.word(few_words()) == some(copy "CATS".bytes) and pushed.suspicions() == 0
+  expect after(pushed, ".".repeat(14)).suspicions() == 1
+}
+
+test "each proofreader has his own memory" {
+  // The one on the left reads CAT, and the other only comes near enough once it's COT.
+  street = drawn([".....#@O#..........", "...>..C.T.--------<"])
+  changed = after(street, ">v.O" + ".".repeat(10))
+  expect changed.proofreaders.all(reader => reader.memory.size == 1)
+  expect changed.proofreaders.map(reader => reader.suspicions) == [1, 0]
 }

@@ -14,6 +14,7 @@ const her_style = Style { color: :numbered(16), background: :numbered(231), bold
 
 const caught_style = Style { color: :numbered(231), background: :numbered(160), bold: true }
 const proofreader_style = Style { color: :numbered(231), background: :numbered(124), bold: true }
+const staring_style = Style { color: :numbered(16), background: :numbered(220), bold: true }
 const beat_style = Style { color: :numbered(131) }
 const lamplight = Color.numbered(58)
 const lamplight_style = Style { color: :numbered(143) }
@@ -44,6 +45,7 @@ fn cell_at(scene: Scene, spot: Spot) -> Cell {
   }
 
   if scene.proofreaders.first_where(reader => reader.spot == spot) is some(reader) {
+    if reader.staring > 0 { return Cell { text: "?¶?", style: staring_style } }
     return Cell { text: pilcrow(reader.facing), style: proofreader_style }
   }
 
