@@ -1,7 +1,9 @@
 // Draws a street, with three columns to a cell. Color only repeats what the characters say.
 import extra/tui { Color, Frame, Style }
-import ./grid { Direction, Spot }
+import ./grid { Direction, Spot, Tile }
+import ./marks { Mark }
 import ./scene { Scene }
+import ./words { WordList }
 
 const cell_columns = 3
 
@@ -21,7 +23,7 @@ const lamplight_style = Style { color: :numbered(143) }
 
 data Cell { text: Text, style: Style = Style {} }
 
-pub fn draw(edit frame: Frame, scene: Scene) {
+pub fn draw(edit frame: Frame, scene: Scene, list: WordList) {
   left = origin(frame.columns, grid.width * cell_columns, scene.spot.x * cell_columns + 1)
   top = origin(frame.rows, grid.height, scene.spot.y)
   for y in 0..grid.height {
@@ -29,6 +31,37 @@ pub fn draw(edit frame: Frame, scene: Scene) {
       cell = cell_at(scene, Spot { x, y })
       frame.put(left + x * cell_columns, top + y, cell.text, cell.style)
     }
+  }
+
+  for direction in Direction.all {
+    mark = marks.mark_for(scene, :step(direction), list) else continue
+    spot = scene.spot.toward(direction)
+    text = marked(scene.board.at(spot), symbol(mark))
+    frame.put(left + spot.x * cell_columns, top + spot.y, text, mark_style(mark))
+  }
+}
+
+pub table symbol(mark: Mark) -> Str {
+  :unseen           => "+"
+  :hidden(_)        => "*"
+  :suspicious(_, _) => "?"
+  :caught           => "x"
+}
+
+pub table mark_style(mark: Mark) -> Style {
+  :unseen           => Style { color: :numbered(157), background: :numbered(22) }
+  :hidden(_)        => Style { color: :numbered(16), background: :numbered(84), bold: true }
+  :suspicious(_, _) => staring_style
+  :caught           => Style { color: :numbered(210), background: :numbered(52) }
+}
+
+// A mark goes on both sides of a letter, so that the letter can still be read.
+fn marked(tile: Tile, sign: Str) -> Text {
+  match tile {
+    :loose(letter) => "{sign}{Char(letter)}{sign}"
+    :cage(vowel) => "{sign}{vowel.text()}{sign}"
+    :gate => sign.repeat(cell_columns)
+    else => " {sign} "
   }
 }
 

@@ -12,8 +12,8 @@ fn screen_after(rows: [Str], keys: Str, size: (Int, Int) = (80, 24)) -> Text {
 }
 
 test "the arrows and h, j, k and l move her" {
-  expect screen_after(["#@..#"], "").contains("▒(A)      ▒")
-  expect screen_after(["#@..#"], each("l", "\x1b[C", "llh")).contains("▒   (A)   ▒")
+  expect screen_after(["#@..#"], "").contains("▒(A) +    ▒")
+  expect screen_after(["#@..#"], each("l", "\x1b[C", "llh")).contains("▒ + (A) + ▒")
 }
 
 test "the screen names the word that she's in" {
@@ -22,16 +22,26 @@ test "the screen names the word that she's in" {
 }
 
 test "a vowel's key puts on that disguise, once it's free" {
-  expect screen_after(["#@O$"], "o").contains("(A)|O|###")
-  expect screen_after(["#@O$"], "lo").contains("   (O)OUT")
+  expect screen_after(["#@O$"], "o").contains("(A)+O+###")
+  expect screen_after(["#@O$"], "lo").contains(" + (O)+++")
 }
 
 test "a proofreader's beat and sight are shown" {
-  expect screen_after(["#@.>--...#"], "").contains("(A)    ¶> :  :  ·  ·    ▒")
-  expect screen_after(["#@.>--...#"], "  ").contains("(A)    -  -  ¶> ·  ·  · ▒")
+  expect screen_after(["#@.>--...#"], "").contains("(A) +  ¶> :  :  ·  ·    ▒")
+  expect screen_after(["#@.>--...#"], "  ").contains("(A) +  -  -  ¶> ·  ·  · ▒")
   expect screen_after(["#@.<#"], " ").contains("Caught!")
 }
 
+test "her neighbors are marked on the map, and described below it" {
+  screen = screen_after(["#..#....", "#.t@...<", "#.C.T..."], "")
+  expect screen.contains("+T+(A) x ") and screen.contains(" C  *  T ")
+  expect screen.contains("←  +   ↓  * CAT   →  x   wait  x")
+}
+
+test "a disguise that would be noticed says what he remembers" {
+  expect screen_after(["@O.......", "C.T.----<"], "lj  ").contains("O  ? COT, was CAT")
+}
+
 test "a small screen scrolls to follow her" {
-  expect screen_after(["@" + ".".repeat(23)], "l".repeat(23), (20, 8)).contains("   (A)▒▒▒")
+  expect screen_after(["@" + ".".repeat(23)], "l".repeat(23), (20, 8)).contains(" + (A)▒▒▒")
 }
