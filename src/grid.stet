@@ -19,6 +19,11 @@ pub table Direction.opposite(self) -> Direction {
   :down  => :up
 }
 
+pub table Direction.sideways(self) -> Direction {
+  :left or :right => :down
+  :up or :down    => :right
+}
+
 pub data Spot { x: Int, y: Int }
 
 pub fn Spot.toward(self, direction: Direction, steps: Int = 1) -> Spot {

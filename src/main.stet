@@ -3,11 +3,11 @@
 // A Vowel at Large: sneak a lone vowel past the proofreaders by hiding in words.
 import cli
 import io
+import random
 import screen_io { ScreenIo }
 import terminal
 import extra/term_ui as ui
-import ./grid { Board, Spot }
-import ./proofreader { Beat, Proofreader }
+import ./route { Route }
 import ./scene { Scene }
 import ./view
 import ./words { WordList }
@@ -33,15 +33,9 @@ fn run_on_screen(edit current: Scene, list: WordList) -> ui.Ending {
 
 fn main() -> u8 {
   _ = cli.read<Options>("vowel") catch e { return cli.report(e) }
-  start = Spot { x: 12, y: 9 }
-  var board = Board.new()
-  board.pave_around(start, 8)
-  board.put(Spot { x: 11, y: 6 }, :fixed('C'))
-  board.put(Spot { x: 13, y: 7 }, :loose('T'))
-  board.put(Spot { x: 6, y: 12 }, :cage(:o))
-  board.put(Spot { x: 20, y: 9 }, :gate)
-  var current = Scene.new(board, start, [])
-  current.post(Proofreader(Beat { start: Spot { x: 5, y: 3 }, heading: :right, steps: 14 }))
+  var rng = random.new(Random.below(1_000_000))
+  way = Route.new(8, edit rng)
+  var current = Scene.new(way.board, way.line[0], [])
   ending = run_on_screen(edit current, WordList.built_in()) catch e {
     return io.report(1, "vowel: can't use the terminal: {e}")
   }

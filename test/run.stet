@@ -30,7 +30,7 @@ fn main() {
   terminal = Exec.stream(child, :input) else panic("it has no terminal")
   var screen = tui.Pane.new(80, 24, 0)
   wait_for(terminal, edit screen, "turn 0")
-  terminal.add("l".bytes)
+  terminal.add(" ".bytes)
   wait_for(terminal, edit screen, "turn 1")
   terminal.add("q".bytes)
 
