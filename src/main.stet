@@ -7,6 +7,7 @@ import random
 import screen_io { ScreenIo }
 import terminal
 import extra/term_ui as ui
+import ./chain { Cast, Chain }
 import ./route { Route }
 import ./scene { Scene }
 import ./view
@@ -35,8 +36,10 @@ fn main() -> u8 {
   _ = cli.read<Options>("vowel") catch e { return cli.report(e) }
   var rng = random.new(Random.below(1_000_000))
   way = Route.new(8, edit rng)
-  var current = Scene.new(way.board, way.line[0], [])
-  ending = run_on_screen(edit current, WordList.built_in()) catch e {
+  list = WordList.built_in()
+  laid = Chain.new(way, Cast { freed: [], captive: :e }, 3, list, rng.next())
+  var current = Scene.new(laid.board, laid.start, [])
+  ending = run_on_screen(edit current, list) catch e {
     return io.report(1, "vowel: can't use the terminal: {e}")
   }
 

@@ -1,4 +1,5 @@
 // The vowels, and the list of words that a vowel can hide in.
+import arrays
 
 pub table Vowel | letter: u8 {
   a             | 'A'
@@ -15,7 +16,7 @@ pub fn vowel_for(letter: u8) -> Vowel? { Vowel.all.first_where(vowel => vowel.le
 // A word's letters, as ASCII capitals.
 pub type Word = List<u8>
 
-pub type WordList { pub readonly all: Set<Word> }
+pub type WordList { pub readonly all: Set<Word>, by_vowel: [List<Word>; 5] }
 
 const built_in_text: [u8] = embed "words.txt"
 
@@ -30,8 +31,11 @@ pub fn WordList.parse(text: [u8]) -> WordList {
     if is_playable(word) { all.add(word) }
   }
 
-  WordList { all }
+  by_vowel = arrays.map(Vowel.all, vowel => all.keys().filter(word => word.has(vowel.letter)))
+  WordList { all, by_vowel }
 }
+
+pub fn WordList.with_vowel(self, vowel: Vowel) -> [Word] { @by_vowel[Int(vowel)] }
 
 // She's the only vowel at large, and needs at least one consonant beside her.
 fn is_playable(word: [u8]) -> Bool {

@@ -13,5 +13,5 @@ test "every word in the game's own list is short and playable, and each vowel ha
   list = WordList.built_in()
   expect list.all.size == built_in_text.words().count()
   expect list.all.all(word => word.size <= 5)
-  for vowel in Vowel.all { expect list.all.count(word => word.has(vowel.letter)) >= 200 }
+  for vowel in Vowel.all { expect list.with_vowel(vowel).size >= 200 }
 }
