@@ -15,6 +15,13 @@ pub data HidingPlace { spot: Spot, vowel: Vowel, push: Push? }
 // What she visits on her way down the street, in order.
 pub type Stop = hide(HidingPlace) | cage(Spot) | gate(Spot)
 
+pub fn Stop.spot(self) -> Spot {
+  match self {
+    :hide(place) => place.spot
+    :cage(spot) | :gate(spot) => spot
+  }
+}
+
 pub data Chain { board: Board, start: Spot, stops: List<Stop> }
 
 // `captive` is caged on this street, and `freed` were freed before it.
