@@ -3,12 +3,10 @@
 // A Vowel at Large: sneak a lone vowel past the proofreaders by hiding in words.
 import cli
 import io
-import random
 import screen_io { ScreenIo }
 import terminal
 import extra/term_ui as ui
-import ./chain { Cast, Chain }
-import ./route { Route }
+import ./city
 import ./scene { Scene }
 import ./view
 import ./words { WordList }
@@ -34,11 +32,12 @@ fn run_on_screen(edit current: Scene, list: WordList) -> ui.Ending {
 
 fn main() -> u8 {
   _ = cli.read<Options>("vowel") catch e { return cli.report(e) }
-  var rng = random.new(Random.below(1_000_000))
-  way = Route.new(8, edit rng)
   list = WordList.built_in()
-  laid = Chain.new(way, Cast { freed: [], captive: :e }, 3, list, rng.next())
-  var current = Scene.new(laid.board, laid.start, [])
+  level = city.build(:errata, list, Random.below(1_000_000)) catch e {
+    return io.report(1, "vowel: can't build {e.street.title}")
+  }
+
+  var current = level.start
   ending = run_on_screen(edit current, list) catch e {
     return io.report(1, "vowel: can't use the terminal: {e}")
   }

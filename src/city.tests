@@ -1,0 +1,32 @@
+fn level_of(street: Street, list: WordList, seed: Int) -> Level {
+  build(street, list, seed) catch _ { panic("{street.title} wasn't built from seed {seed}") }
+}
+
+test "every street can be won by its solution, with nobody growing suspicious" {
+  list = WordList.built_in()
+  street = each(Street.all)
+  for seed in 0..3 {
+    level = level_of(street, list, seed)
+    var current = copy level.start
+    expect current.proofreaders.size == street.proofreaders
+    expect current.board.captive() == street.captive and not current.is_watched(current.spot)
+    for move in level.solution { current.play(move, list) }
+    expect current.outcome == :escaped and current.suspicions() == 0
+  }
+}
+
+test "she starts each street with the vowels that she freed on the earlier ones" {
+  list = WordList.built_in()
+  expect Street.all.map(street => level_of(street, list, 7).start.freed)
+    == [[], [], [:e], [:e, :i], [:e, :i, :o], [:e, :i, :o, :u]]
+}
+
+test "a seed always builds the same street, and another seed builds another" {
+  list = WordList.built_in()
+  expect level_of(:errata, list, 1) == level_of(:errata, list, 1)
+  expect level_of(:errata, list, 1).start.board != level_of(:errata, list, 2).start.board
+}
+
+test "a street can't be built with nowhere to hide" {
+  expect build(:preface, WordList.parse("dog"), 1) fails Unbuildable { street: :preface }
+}
