@@ -7,6 +7,7 @@ import ./plan { Leg }
 import ./proofreader { Beat, Proofreader }
 import ./route { CornerCount, Route }
 import ./scene { Move, Scene }
+import ./sneaking
 import ./words { Vowel, WordList }
 
 const tries_per_street = 200
@@ -60,7 +61,7 @@ fn try_to_build(street: Street, list: WordList, edit rng: Rng) -> Level? {
     level = try with_proofreader(level.start, route, (first, end), chain, legs, list, edit rng)
   }
 
-  level
+  if sneaking.can_pass_unseen(level.start) { none } else { level }
 }
 
 fn with_proofreader(

@@ -10,6 +10,7 @@ test "every street can be won by its solution, with nobody growing suspicious" {
     var current = copy level.start
     expect current.proofreaders.size == street.proofreaders
     expect current.board.captive() == street.captive and not current.is_watched(current.spot)
+    expect not sneaking.can_pass_unseen(current)
     for move in level.solution { current.play(move, list) }
     expect current.outcome == :escaped and current.suspicions() == 0
   }
