@@ -6,8 +6,7 @@ import io
 import screen_io { ScreenIo }
 import terminal
 import extra/term_ui as ui
-import ./city
-import ./scene { Scene }
+import ./game { Game }
 import ./view
 import ./words { WordList }
 
@@ -18,10 +17,10 @@ data Options is cli.Cli {}
 const time_to_stop = 5s
 
 // Takes over the terminal, runs the view until it ends, and then puts the terminal back.
-fn run_on_screen(edit current: Scene, list: WordList) -> ui.Ending {
+fn run_on_screen(edit game: Game) -> ui.Ending {
   (ending, received) = terminal.full_screen(time_to_stop, screen => with ScreenIo = screen.io() {
-    ui.run(edit current, (edit draft, edit provider) => with ui.View = edit provider {
-      view.show(edit draft, list)
+    ui.run(edit game, (edit draft, edit provider) => with ui.View = edit provider {
+      view.show(edit draft)
     })
   })
 
@@ -32,13 +31,11 @@ fn run_on_screen(edit current: Scene, list: WordList) -> ui.Ending {
 
 fn main() -> u8 {
   _ = cli.read<Options>("vowel") catch e { return cli.report(e) }
-  list = WordList.built_in()
-  level = city.build(:errata, list, Random.below(1_000_000)) catch e {
+  var game = Game.new(WordList.built_in(), Random.below(1_000_000)) catch e {
     return io.report(1, "vowel: can't build {e.street.title}")
   }
 
-  var current = level.start
-  ending = run_on_screen(edit current, list) catch e {
+  ending = run_on_screen(edit game) catch e {
     return io.report(1, "vowel: can't use the terminal: {e}")
   }
 

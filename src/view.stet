@@ -1,70 +1,40 @@
 // What the screen shows, and what each key does.
 import extra/term_ui as ui
 import extra/tui { Key, Run, Style }
-import ./marks { Mark }
-import ./scene { Move, Scene }
+import ./game { Game }
+import ./scene { Move }
+import ./status_view
 import ./street_view
-import ./words { Vowel, WordList }
+
+const key_line = "arrows move  space wait  a e i o u disguise  z undo  r restart  q quit"
 
 // This runs again after every key, so the state only changes inside a handler.
-pub fn show(edit current: Scene, list: WordList) {
-  ui.label("A Vowel at Large   turn {current.turns}", align: :center)
-  ui.canvas((edit frame) => street_view.draw(edit frame, current, list))
-  ui.label(status(current, list), align: :center)
-  centered(step_marks(current, list))
-  centered(disguise_marks(current, list))
-  ui.label("arrows move   a e i o u disguise   space wait   q quit", align: :center)
+pub fn show(edit game: Game) {
+  centered(status_view.heading(game))
+  ui.canvas((edit frame) => street_view.draw(edit frame, game.scene, game.list))
+  centered([status_view.message(game)])
+  centered(status_view.step_marks(game.scene, game.list))
+  centered(status_view.disguise_marks(game.scene, game.list))
+  centered([Run { text: key_line, style: Style { dim: true } }])
 
   if ui.is_pressed(:char('q')) { ui.quit() }
+  if ui.is_pressed(:char('z')) or ui.is_pressed(:backspace) { game.take_back() }
+  if ui.is_pressed(:char('r')) { game.restart_street() }
+  if ui.is_pressed(:enter) {
+    if game.is_won() { ui.quit() } else { game.enter_next_street() }
+  }
+
   ui.intercept_keys(event => {
     :key(key, :plain) = event else return false
-    move = move_for(key) else return false
-    current.play(move, list) catch _ {}
+    game.play(move_for(key) else return false)
     true
   })
-}
-
-fn status(current: Scene, list: WordList) -> Text {
-  if current.outcome is :caught { return "Caught!" }
-  word = current.word(list) else return "You're in the open."
-  "You're hidden in {word.utf8_lossy()}."
 }
 
 fn centered(runs: [Run]) {
   ui.canvas(height: :fixed(1), (edit frame) => {
     frame.put_row(max(frame.columns - tui.row_width(runs), 0) / 2, 0, runs)
   })
-}
-
-fn step_marks(current: Scene, list: WordList) -> List<Run> {
-  moves = [
-    ("←", Move.step(:left)),
-    ("↑", :step(:up)),
-    ("↓", :step(:down)),
-    ("→", :step(:right)),
-    ("wait", :wait),
-  ]
-  moves.flat_map(((name, move)) => labeled(name, marks.mark_for(current, move, list)))
-}
-
-fn disguise_marks(current: Scene, list: WordList) -> List<Run> {
-  Vowel.all.flat_map(vowel => labeled(vowel.text(), marks.mark_for(current, :wear(vowel), list)))
-}
-
-// Returns nothing for a move that can't be made.
-fn labeled(name: Str, mark: Mark?) -> List<Run> {
-  known = mark else return []
-  words = match known {
-    :hidden(word) => " {word.utf8_lossy()}"
-    :suspicious(word, before) => " {word.utf8_lossy()}, was {before.utf8_lossy()}"
-    :unseen | :caught => ""
-  }
-
-  [
-    Run { text: " {name} ", style: Style { bold: true } },
-    Run { text: " {street_view.symbol(known)}{words} ", style: street_view.mark_style(known) },
-    Run { text: " " },
-  ]
 }
 
 table move_for(key: Key) -> Move? {

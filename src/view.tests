@@ -1,13 +1,14 @@
 // A Session runs the view with no terminal.
+import ./city { Level, Street }
 import ./drawings { drawn }
+import ./words { WordList }
 
-// Returns the text on the screen after these keys are typed.
+// Plays a game whose streets are all this drawing, and returns the text on the screen.
 fn screen_after(rows: [Str], keys: Str, size: (Int, Int) = (80, 24)) -> Text {
-  var current = drawn(rows), session = ui.Session.new(size)
-  list = WordList.parse("cat cot")
+  levels = Street.all.map(_ => Level { start: drawn(rows), solution: [] })
+  var game = Game.of_levels(levels, WordList.parse("cat cot"), 0), session = ui.Session.new(size)
   session.send_keys(keys)
-  frame =
-    session.render((edit provider) => with ui.View = edit provider { show(edit current, list) })
+  frame = session.render((edit provider) => with ui.View = edit provider { show(edit game) })
   frame.text()
 }
 
@@ -18,7 +19,7 @@ test "the arrows and h, j, k and l move her" {
 
 test "the screen names the word that she's in" {
   expect screen_after([".@.", "C.T"], "j").contains("hidden in CAT")
-  expect screen_after([".@.", "C.T"], "jk").contains("in the open")
+  expect screen_after([".@.", "C.T"], "jk").contains("Slip from word to word")
 }
 
 test "a vowel's key puts on that disguise, once it's free" {
@@ -29,7 +30,7 @@ test "a vowel's key puts on that disguise, once it's free" {
 test "a proofreader's beat and sight are shown" {
   expect screen_after(["#@.>--...#"], "").contains("(A) +  ¶> :  :  ·  ·    ▒")
   expect screen_after(["#@.>--...#"], "  ").contains("(A) +  -  -  ¶> ·  ·  · ▒")
-  expect screen_after(["#@.<#"], " ").contains("Caught!")
+  expect screen_after(["#@.<#"], " ").contains("Caught and deleted!")
 }
 
 test "her neighbors are marked on the map, and described below it" {
@@ -44,4 +45,19 @@ test "a disguise that would be noticed says what he remembers" {
 
 test "a small screen scrolls to follow her" {
   expect screen_after(["@" + ".".repeat(23)], "l".repeat(23), (20, 8)).contains(" + (A)▒▒▒")
+}
+
+test "z takes a move back, and r restarts the street" {
+  expect screen_after(["@..."], each("llz", "ll\x7f")).contains("turn 1")
+  expect screen_after(["@..."], "llr").contains("turn 0")
+}
+
+test "a refused move says why" {
+  expect screen_after(["E@$"], "l").contains("Open the cage first")
+  expect screen_after(["E@$"], "e").contains("haven't freed")
+}
+
+test "Enter goes on to the next street, but only from the gate" {
+  expect screen_after(["@$"], "\r").contains("Preface Lane")
+  expect screen_after(["@$"], "l\r").contains("Errata Row   street 2 of 6   turn 0")
 }

@@ -1,0 +1,86 @@
+// A whole game: the six streets in order, taking moves back, and the final tally.
+import ./city { Level, Street }
+import ./scene { Move, Refusal, Scene }
+import ./words { WordList }
+
+// `turns` and `suspicions` cover the streets that she has finished, as she finally played them.
+pub data Tally { turns: Int = 0, suspicions: Int = 0, catches: Int = 0 }
+
+pub type Game {
+  pub readonly list: Frozen<WordList>,
+  pub readonly seed: Int,
+  pub readonly street: Street = :preface,
+  pub readonly scene: Scene,
+  pub readonly tally: Tally = Tally {},
+  // Why her last move was refused, if it was.
+  pub readonly refusal: Refusal? = none,
+  // The view copies the game at each key, so what's large is frozen.
+  levels: Frozen<List<Level>>,
+  // Taking a move back replays the others, which keeps a long street cheap to remember.
+  moves: List<Move> = [],
+}
+
+// All the streets are built now, so that a word list can't let the player down halfway through.
+pub fn Game.new(take list: WordList, seed: Int) -> Game {
+  levels = Street.all.map(street => city.build(street, list, seed))
+  Game.of_levels(levels, list, seed)
+}
+
+// `levels` has one for each street.
+pub fn Game.of_levels(take levels: List<Level>, take list: WordList, seed: Int) -> Game {
+  require levels.size == Street.all.size
+
+  Game { list: Frozen.of(list), seed, scene: levels[0].start, levels: Frozen.of(levels) }
+}
+
+pub fn Game.level(self) -> read Level { @levels[Int(@street)] }
+
+pub fn Game.is_won(self) -> Bool { @scene.outcome is :escaped and @next_street() is none }
+
+pub fn Game.next_street(self) -> Street? { Street.all.get(Int(@street) + 1) }
+
+pub fn Game.play(edit self, move: Move) {
+  @scene.play(move, @list) catch refusal {
+    @refusal = refusal
+    return
+  }
+
+  @refusal = none
+  @moves.push(move)
+  match @scene.outcome {
+    :at_large => {}
+    :caught => @tally.catches += 1
+    :escaped => {
+      @tally.turns += @scene.turns
+      @tally.suspicions += @scene.suspicions()
+    }
+  }
+}
+
+pub fn Game.take_back(edit self) { @rewind_to(max(@moves.size - 1, 0)) }
+
+pub fn Game.restart_street(edit self) { @rewind_to(0) }
+
+// A street that she has finished is already in the tally, so it stays finished.
+fn Game.rewind_to(edit self, turn: Int) {
+  if @scene.outcome is :escaped { return }
+  @moves.truncate(turn)
+  @replay()
+}
+
+pub fn Game.enter_next_street(edit self) {
+  if @scene.outcome is not :escaped { return }
+  @street = @next_street() else return
+  @moves.clear()
+  @replay()
+}
+
+fn Game.replay(edit self) {
+  var current = copy @level().start
+  for move in @moves {
+    current.play(move, @list) catch _ { panic("this move was accepted before") }
+  }
+
+  @scene = current
+  @refusal = none
+}

@@ -1,0 +1,68 @@
+fn new_game() -> Game {
+  Game.new(WordList.built_in(), 1) catch _ { panic("it wasn't built") }
+}
+
+fn Game.solve_street(edit self) {
+  for move in copy @level().solution { @play(move) }
+}
+
+// Follows the solution, and stops for good at the first cell where that gets her caught.
+fn Game.get_caught(edit self) {
+  for move in copy @level().solution {
+    var idle = copy self
+    for _ in 0..20 { idle.play(:wait) }
+    if idle.scene.outcome is :caught {
+      self = idle
+      return
+    }
+
+    @play(move)
+  }
+}
+
+test "the six streets free the four vowels, and win the game" {
+  var game = new_game(), turns = 0
+  for street in Street.all {
+    expect game.street == street and not game.is_won()
+    game.solve_street()
+    turns += game.level().solution.size
+    game.enter_next_street()
+  }
+
+  expect game.is_won() and game.scene.freed == [:e, :i, :o, :u]
+  expect game.tally == Tally { turns }
+}
+
+test "she can't move on early, or go back into a street that she has finished" {
+  var game = new_game()
+  game.enter_next_street()
+  expect game.street == :preface
+  game.solve_street()
+  game.take_back()
+  game.restart_street()
+  expect game.scene.outcome == :escaped
+}
+
+test "a capture can be taken back or the street restarted, but it stays in the tally" {
+  var game = new_game()
+  game.get_caught()
+  expect game.scene.outcome == :caught and game.tally.catches == 1
+  game.take_back()
+  expect game.scene.outcome == :at_large and game.tally.catches == 1
+  game.restart_street()
+  expect game.scene == game.level().start and game.tally.catches == 1
+}
+
+test "taking back each move restores the street as it was" (moves: List<Move>) {
+  var game = new_game(), past = List<Scene>()
+  for move in moves {
+    before = copy game.scene
+    game.play(move)
+    if game.refusal is none { past.push(before) } else { expect game.scene == before }
+  }
+
+  while game.scene.outcome is not :escaped and past.pop() is some(before) {
+    game.take_back()
+    expect game.scene == before
+  }
+}
