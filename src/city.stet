@@ -10,7 +10,7 @@ import ./scene { Move, Scene }
 import ./sneaking
 import ./words { Vowel, WordList }
 
-const tries_per_street = 200
+const tries_per_street = 1000
 const tries_per_proofreader = 40
 const shortest_beat = 4
 const longest_beat = 9
@@ -28,7 +28,7 @@ pub table Street | title: Str | captive: Vowel? | corners: CornerCount | proofre
 // A street as she first finds it, with moves that win it.
 pub data Level { start: Scene, solution: List<Move> }
 
-pub data Unbuildable { street: Street }
+pub data Unbuildable {}
 
 pub fn build(street: Street, list: WordList, seed: Int) -> Level {
   claim if succeeds { is_won_by(result.start, result.solution, list) }
@@ -40,7 +40,7 @@ pub fn build(street: Street, list: WordList, seed: Int) -> Level {
     return level
   }
 
-  fail Unbuildable { street }
+  fail Unbuildable {}
 }
 
 fn is_won_by(start: Scene, moves: [Move], list: WordList) -> Bool {

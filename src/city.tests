@@ -29,5 +29,10 @@ test "a seed always builds the same street, and another seed builds another" {
 }
 
 test "a street can't be built with nowhere to hide" {
-  expect build(:preface, WordList.parse("dog"), 1) fails Unbuildable { street: :preface }
+  expect build(:preface, WordList.parse("dog"), 1) fails Unbuildable {}
+}
+
+test "a small list, or one that lacks some vowels, builds every street" {
+  list = WordList.parse(each("cat", "at", "cat cot cut", "black stamp shelf", "scratch dog"))
+  for street in Street.all { _ = level_of(street, list, 5) }
 }

@@ -1,4 +1,4 @@
-// vowel
+// vowel [--words FILE] [--seed N]
 //
 // A Vowel at Large: sneak a lone vowel past the proofreaders by hiding in words.
 import cli
@@ -11,7 +11,15 @@ import ./view
 import ./words { WordList }
 
 // Sneak a lone vowel past the proofreaders by hiding in words.
-data Options is cli.Cli {}
+data Options {
+  words: cli.File?,  // hide in the words from this file, in place of the game's own
+  seed: Int?,        // build the same city as before
+}
+
+Options is cli.Cli { words as "-w --words FILE", seed as "-s --seed N" }
+
+// A seed is shown on the screen, so a fresh one is kept short enough to type.
+const fresh_seeds = 1_000_000
 
 // How long the program has to finish after a signal such as SIGTERM.
 const time_to_stop = 5s
@@ -29,10 +37,24 @@ fn run_on_screen(edit game: Game) -> ui.Ending {
   ending
 }
 
+fn load_words(file: cli.File?) -> WordList {
+  given = file else return WordList.built_in()
+  WordList.parse(io.read(given.path()))
+}
+
 fn main() -> u8 {
-  _ = cli.read<Options>("vowel") catch e { return cli.report(e) }
-  var game = Game.new(WordList.built_in(), Random.below(1_000_000)) catch e {
-    return io.report(1, "vowel: can't build {e.street.title}")
+  options = cli.read<Options>("vowel") catch e { return cli.report(e) }
+  list = load_words(options.words) catch e {
+    return io.report(2, "vowel: can't read the word list: {e}")
+  }
+
+  if list.with_vowel(:a).is_empty() {
+    return io.report(2, "vowel: the word list needs a word whose only vowel is A, such as cat")
+  }
+
+  seed = options.seed else Random.below(fresh_seeds)
+  var game = Game.new(list, seed) catch _ {
+    return io.report(2, "vowel: can't build streets around these words: add some short ones")
   }
 
   ending = run_on_screen(edit game) catch e {

@@ -1,9 +1,10 @@
 // These tests run the real main on a fake terminal. Time is simulated, so waiting takes no time.
 import sockets { FakeSignals }
-import system { FakeEnv, FakeLog, FakeStdin, FakeStdout }
+import system { FakeDisk, FakeEnv, FakeLog, FakeStdin, FakeStdout }
 import unix { FakeTerminal }
 
 with Env = FakeEnv.new(),
+  Fs, Disk = FakeDisk.new(),
   Log = FakeLog.new(),
   Signals = FakeSignals.new(),
   Stdin = FakeStdin { input: [], stays_open: true },
@@ -35,4 +36,35 @@ test "the terminal is put back after SIGTERM" {
 test "it says so if there's no terminal" {
   Terminal.attached = false
   expect main() == 1 and Log.lines.any(line => line.contains("can't use the terminal"))
+}
+
+fn give_words(text: Str) {
+  Fs.files["mine.txt"] = copy text.bytes
+  Env.arguments = ["--words", "mine.txt", "--seed", "42"]
+}
+
+test "the streets are built from a user's list, and from the seed" {
+  run_as_written()
+  give_words("Zzzaz\r\n")
+  Stdin.after(1s, "q")
+  expect main() == 0 and Stdout.out.contains("seed 42") and Stdout.out.contains(" Z  Z  Z ")
+}
+
+test "a list that she can't start with is refused before the screen is taken" {
+  run_as_written()
+  give_words(each("", "dog boat a"))
+  expect main() == 2 and Stdout.out.is_empty()
+  expect Log.lines.any(line => line.contains("only vowel is A"))
+}
+
+test "a list whose words don't fit a street is refused" {
+  run_as_written()
+  give_words("a" + "h".repeat(30))
+  expect main() == 2 and Log.lines.any(line => line.contains("can't build streets"))
+}
+
+test "a list that can't be read is reported" {
+  run_as_written()
+  Env.arguments = ["--words", "missing.txt"]
+  expect main() == 2 and Log.lines.any(line => line.contains("can't read the word list"))
 }

@@ -20,13 +20,15 @@ pub type WordList { pub readonly all: Set<Word>, by_vowel: [List<Word>; 5] }
 
 const built_in_text: [u8] = embed "words.txt"
 
+const byte_order_mark: [u8] = [0xef, 0xbb, 0xbf]
+
 pub fn WordList.built_in() -> WordList { WordList.parse(built_in_text) }
 
 // Reads words in either case, with whitespace between them. Those that she could never complete
 // are left out, so that a whole dictionary can be given.
 pub fn WordList.parse(text: [u8]) -> WordList {
   var all = Set<Word>()
-  for entry in text.words() {
+  for entry in (text.strip_prefix(byte_order_mark) else text).words() {
     word = entry.upper_ascii()
     if is_playable(word) { all.add(word) }
   }

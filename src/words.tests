@@ -4,6 +4,10 @@ test "words are read in either case, once each, whatever whitespace is between t
   expect parsed("cat\r\nDog\tCAT  day\n\n") == ["CAT", "DOG", "DAY"]
 }
 
+test "a byte-order mark doesn't spoil the first word" {
+  expect parsed(concat([byte_order_mark, "cat dog"])) == ["CAT", "DOG"]
+}
+
 test "a word needs one vowel, a consonant and nothing else" {
   expect parsed("a I boat shy it's café b4t at") == ["AT"]
   expect parsed([0xff, 'a', 't']).is_empty() and parsed("").is_empty()
