@@ -34,5 +34,8 @@ test "a street can't be built with nowhere to hide" {
 
 test "a small list, or one that lacks some vowels, builds every street" {
   list = WordList.parse(each("cat", "at", "cat cot cut", "black stamp shelf", "scratch dog"))
-  for street in Street.all { _ = level_of(street, list, 5) }
+  for street in Street.all {
+    level = level_of(street, list, 5)
+    expect is_won_by(level.start, level.solution, list)
+  }
 }

@@ -7,7 +7,7 @@ import screen_io { ScreenIo }
 import terminal
 import extra/term_ui as ui
 import ./game { Game }
-import ./view
+import ./view { App }
 import ./words { WordList }
 
 // Sneak a lone vowel past the proofreaders by hiding in words.
@@ -25,11 +25,13 @@ const fresh_seeds = 1_000_000
 const time_to_stop = 5s
 
 // Takes over the terminal, runs the view until it ends, and then puts the terminal back.
-fn run_on_screen(edit game: Game) -> ui.Ending {
+fn run_on_screen(edit app: App) -> ui.Ending {
   (ending, received) = terminal.full_screen(time_to_stop, screen => with ScreenIo = screen.io() {
-    ui.run(edit game, (edit draft, edit provider) => with ui.View = edit provider {
-      view.show(edit draft)
-    })
+    ui.run(
+      edit app,
+      ui.Options { uses_mouse: false },
+      (edit draft, edit provider) => with ui.View = edit provider { view.show(edit draft) },
+    )
   })
 
   // If a signal stopped the program, it exits by that signal once main has returned.
@@ -53,11 +55,12 @@ fn main() -> u8 {
   }
 
   seed = options.seed else Random.below(fresh_seeds)
-  var game = Game.new(list, seed) catch _ {
+  game = Game.new(list, seed) catch _ {
     return io.report(2, "vowel: can't build streets around these words: add some short ones")
   }
 
-  ending = run_on_screen(edit game) catch e {
+  var app = App { game }
+  ending = run_on_screen(edit app) catch e {
     return io.report(1, "vowel: can't use the terminal: {e}")
   }
 

@@ -11,11 +11,11 @@ with Env = FakeEnv.new(),
   Stdout, Console = FakeStdout.new(),
   Terminal = FakeTerminal.new()
 
-test "q quits, and the terminal is put back" {
+test "q and y quit, and the terminal is put back" {
   // If the q were lost, the program would rightly keep running.
   run_as_written()
-  Stdin.after(1s, "l")
-  Stdin.after(2s, "q")
+  Stdin.after(1s, "\r")
+  Stdin.after(2s, "qy")
   expect main() == 0 and Terminal.mode is :normal
   expect Stdout.out.contains("(A)")
 }
@@ -46,7 +46,8 @@ fn give_words(text: Str) {
 test "the streets are built from a user's list, and from the seed" {
   run_as_written()
   give_words("Zzzaz\r\n")
-  Stdin.after(1s, "q")
+  Stdin.after(1s, "\r")
+  Stdin.after(2s, "qy")
   expect main() == 0 and Stdout.out.contains("seed 42") and Stdout.out.contains(" Z  Z  Z ")
 }
 

@@ -9,14 +9,20 @@ const cell_columns = 3
 
 const wall_style = Style { color: :numbered(239) }
 const fixed_style = Style { color: :numbered(230), bold: true }
-const loose_style = Style { color: :numbered(215), bold: true }
-const goal_style = Style { color: :numbered(16), background: :numbered(213), bold: true }
+pub const loose_style = Style { color: :numbered(215), bold: true }
+pub const goal_style = Style { color: :numbered(16), background: :numbered(213), bold: true }
 const locked_style = Style { color: :numbered(213) }
-const her_style = Style { color: :numbered(16), background: :numbered(231), bold: true }
+pub const her_style = Style { color: :numbered(16), background: :numbered(231), bold: true }
 
 const caught_style = Style { color: :numbered(231), background: :numbered(160), bold: true }
-const proofreader_style = Style { color: :numbered(231), background: :numbered(124), bold: true }
-const staring_style = Style { color: :numbered(16), background: :numbered(220), bold: true }
+
+pub const proofreader_style = Style {
+  color: :numbered(231),
+  background: :numbered(124),
+  bold: true,
+}
+
+pub const staring_style = Style { color: :numbered(16), background: :numbered(220), bold: true }
 const beat_style = Style { color: :numbered(131) }
 const lamplight = Color.numbered(58)
 const lamplight_style = Style { color: :numbered(143) }

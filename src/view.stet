@@ -1,33 +1,79 @@
 // What the screen shows, and what each key does.
 import extra/term_ui as ui
 import extra/tui { Key, Run, Style }
+import ./cards
 import ./game { Game }
 import ./scene { Move }
 import ./status_view
 import ./street_view
 
-const key_line = "arrows move  space wait  a e i o u disguise  z undo  r restart  q quit"
+const key_line = "arrows move  space wait  aeiou disguise  z undo  r restart  ? help  q quit"
+
+pub type Page = help | street | confirming_quit
+
+pub data App { game: Game, page: Page = :help }
 
 // This runs again after every key, so the state only changes inside a handler.
-pub fn show(edit game: Game) {
+pub fn show(edit app: App) {
+  if app.game.is_won() {
+    card(cards.ending(app.game))
+    if ui.is_pressed(:enter) or ui.is_pressed(:char('q')) { ui.quit() }
+    return
+  }
+
+  match app.page {
+    :help => {
+      card(cards.how_to_play())
+      if [Key.enter, :escape, :char('?')].any(key => ui.is_pressed(key)) { app.page = :street }
+      if ui.is_pressed(:char('q')) { app.page = :confirming_quit }
+    }
+    :street => {
+      street(app.game)
+      street_keys(edit app)
+    }
+    // Nothing is saved, and q is next to a.
+    :confirming_quit => {
+      street(app.game)
+      ui.dialog("quit", "Leave the city?", () => {
+        ui.text("This game will be lost. Press y to quit, or n to stay.")
+        if ui.is_pressed(:char('y')) { ui.quit() }
+        if ui.is_pressed(:char('n')) or ui.is_pressed(:escape) { app.page = :street }
+      })
+    }
+  }
+}
+
+fn street(game: Game) {
   centered(status_view.heading(game))
   ui.canvas((edit frame) => street_view.draw(edit frame, game.scene, game.list))
   centered([status_view.message(game)])
   centered(status_view.step_marks(game.scene, game.list))
   centered(status_view.disguise_marks(game.scene, game.list))
   centered([Run { text: key_line, style: Style { dim: true } }])
+}
 
-  if ui.is_pressed(:char('q')) { ui.quit() }
-  if ui.is_pressed(:char('z')) or ui.is_pressed(:backspace) { game.take_back() }
-  if ui.is_pressed(:char('r')) { game.restart_street() }
-  if ui.is_pressed(:enter) {
-    if game.is_won() { ui.quit() } else { game.enter_next_street() }
-  }
-
+fn street_keys(edit app: App) {
+  if ui.is_pressed(:char('q')) { app.page = :confirming_quit }
+  if ui.is_pressed(:char('?')) { app.page = :help }
+  if ui.is_pressed(:char('z')) or ui.is_pressed(:backspace) { app.game.take_back() }
+  if ui.is_pressed(:char('r')) { app.game.restart_street() }
+  if ui.is_pressed(:enter) { app.game.enter_next_street() }
   ui.intercept_keys(event => {
     :key(key, :plain) = event else return false
-    game.play(move_for(key) else return false)
+    app.game.play(move_for(key) else return false)
     true
+  })
+}
+
+// Draws the lines as one block in the middle of the screen. If they don't all fit, the last one
+// still shows, since it says how to go on.
+fn card(lines: [List<Run>]) {
+  widest = lines.map(line => tui.row_width(line)).max() else 0
+  ui.canvas((edit frame) => {
+    left = max(frame.columns - widest, 0) / 2
+    top = max(frame.rows - lines.size, 0) / 2
+    shown = lines[..lines.size - 1].first_items(max(frame.rows - 1, 0)) + lines.last_items(1)
+    for row, line in shown { frame.put_row(left, top + row, line) }
   })
 }
 

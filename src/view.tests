@@ -6,9 +6,10 @@ import ./words { WordList }
 // Plays a game whose streets are all this drawing, and returns the text on the screen.
 fn screen_after(rows: [Str], keys: Str, size: (Int, Int) = (80, 24)) -> Text {
   levels = Street.all.map(_ => Level { start: drawn(rows), solution: [] })
-  var game = Game.of_levels(levels, WordList.parse("cat cot"), 0), session = ui.Session.new(size)
+  game = Game.of_levels(levels, WordList.parse("cat cot"), 0)
+  var app = App { game, page: :street }, session = ui.Session.new(size)
   session.send_keys(keys)
-  frame = session.render((edit provider) => with ui.View = edit provider { show(edit game) })
+  frame = session.render((edit provider) => with ui.View = edit provider { show(edit app) })
   frame.text()
 }
 
@@ -60,4 +61,25 @@ test "a refused move says why" {
 test "Enter goes on to the next street, but only from the gate" {
   expect screen_after(["@$"], "\r").contains("Preface Lane")
   expect screen_after(["@$"], "l\r").contains("Errata Row   street 2 of 6   turn 0")
+}
+
+test "? shows the whole of the help, during which keys don't move her" {
+  help = screen_after(["@..."], "?")
+  expect help.contains("the other four.") and help.contains("Press Enter to play.")
+  expect screen_after(["@..."], "?", (40, 10)).contains("Press Enter to play.")
+  expect screen_after(["@..."], "?ll\r").contains("turn 0")
+}
+
+test "q asks first, and n goes back to the street" {
+  expect screen_after(["@..."], "q").contains("Leave the city?")
+  expect screen_after(["@..."], "qlnl").contains("turn 1")
+}
+
+test "the last gate leads to the ending" {
+  ending = screen_after(["@$"], "l\r".repeat(5) + "l")
+  expect ending.contains("after 6 turns") and ending.contains("clean copy")
+}
+
+test "every page can be drawn on a screen of any size" (columns: u8, rows: u8) {
+  _ = screen_after(["@$"], each("", "?", "q", "l\r".repeat(6)), (Int(columns), Int(rows)))
 }

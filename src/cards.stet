@@ -1,0 +1,99 @@
+// The pages of text that take the place of the street: how to play, and the ending.
+import extra/tui { Run, Style }
+import ./game { Game, Tally }
+import ./marks { Mark }
+import ./street_view
+import ./words { Vowel }
+
+const strong = Style { bold: true }
+
+fn plain(text: Str) -> Run { Run { text } }
+
+fn sample(text: Str, style: Style) -> Run { Run { text, style } }
+
+fn sample_mark(mark: Mark) -> Run {
+  sample(" {street_view.symbol(mark)} ", street_view.mark_style(mark))
+}
+
+pub fn how_to_play() -> List<List<Run>> {
+  her = sample("(A)", street_view.her_style)
+  [
+    [sample("A   V O W E L   A T   L A R G E", strong)],
+    [],
+    [plain("Vowels are banned from the city. You're A, going in to free the other four.")],
+    [],
+    [plain(" C "), her, plain(" T   Complete a word, across or down, and nobody will notice you.")],
+    [plain("           The whole unbroken run of letters has to be the word.")],
+    [
+      plain("   "),
+      sample(" ¶>", street_view.proofreader_style),
+      plain("     A proofreader. Don't end a move in his light outside a word."),
+    ],
+    [
+      plain("   "),
+      sample("?¶?", street_view.staring_style),
+      plain("     If a word isn't the one that he last saw there, he stops to"),
+    ],
+    [plain("           look all around, and from then on he sees further.")],
+    [
+      plain("   "),
+      sample("[T]", street_view.loose_style),
+      plain("     A loose consonant. Walk into it to push it."),
+    ],
+    [
+      plain("   "),
+      sample("|E|", street_view.goal_style),
+      plain("     A caged vowel. Reach it, and it's another disguise."),
+    ],
+    [],
+    [plain("The cells next to you are marked with what a step there would lead to:")],
+    [
+      sample_mark(:unseen),
+      plain(" unseen   "),
+      sample_mark(:hidden([])),
+      plain(" hidden   "),
+      sample_mark(:suspicious([], [])),
+      plain(" hidden, but he'll be suspicious   "),
+      sample_mark(:caught),
+      plain(" caught"),
+    ],
+    [],
+    [plain("arrows or h j k l   move                 z   take a move back")],
+    [plain("space               wait a turn          r   restart the street")],
+    [plain("a e i o u           change disguise      ?   show this page")],
+    [plain("                                         q   quit")],
+    [],
+    [sample("Press Enter to play.", strong)],
+  ]
+}
+
+pub fn ending(game: Game) -> List<List<Run>> {
+  tally = game.tally
+  [
+    [plain("Th  c ty w k s t  f nd  t c n sp  k  g  n.")],
+    [sample("The city wakes to find it can speak again.", strong)],
+    [],
+    Vowel.all.flat_map(vowel => [sample("({vowel.text()})", street_view.her_style), plain(" ")]),
+    [],
+    [plain("All five vowels are at large, after {tally.turns.with_noun("turn", "turns")}.")],
+    [
+      plain(
+        "You were caught {times(tally.catches)}, and raised suspicion {times(tally.suspicions)}."
+      ),
+    ],
+    [plain("The editor's verdict: "), sample(verdict(tally), strong)],
+    [],
+    [plain("For this city again, use --seed {game.seed}. Press Enter to leave.")],
+  ]
+}
+
+fn times(count: Int) -> Text { count.with_noun("time", "times") }
+
+fn verdict(tally: Tally) -> Str {
+  match tally.catches + tally.suspicions {
+    0 => "clean copy."
+    1..=5 => "a few small corrections."
+    6..=15 => "needs another draft."
+    else => "more red ink than black."
+  }
+}
