@@ -23,7 +23,11 @@ pub fn how_to_play() -> List<List<Run>> {
     [plain("Vowels are banned from the city. You're A, going in to free the other four.")],
     [],
     [plain(" C "), her, plain(" T   Complete a word, across or down, and nobody will notice you.")],
-    [plain("           The whole unbroken run of letters has to be the word.")],
+    [
+      plain(" C "),
+      sample(" _ ", street_view.gap_style),
+      plain(" T   The whole unbroken run of letters has to be in the word list."),
+    ],
     [
       plain("   "),
       sample(" ¶>", street_view.proofreader_style),

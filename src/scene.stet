@@ -35,6 +35,11 @@ pub fn Scene.word(self, list: WordList) -> Word? { hiding.word_at(@board, @spot,
 
 pub fn Scene.can_wear(self, vowel: Vowel) -> Bool { vowel == :a or @freed.has(vowel) }
 
+// Says whether any of her disguises would complete a word on `spot`.
+pub fn Scene.has_gap_at(self, spot: Spot, list: WordList) -> Bool {
+  Vowel.all.any(vowel => @can_wear(vowel) and hiding.word_at(@board, spot, vowel, list) is not none)
+}
+
 pub fn Scene.is_watched(self, spot: Spot) -> Bool {
   @proofreaders.any(reader => reader.sees(@board, spot))
 }

@@ -9,6 +9,7 @@ const cell_columns = 3
 
 const wall_style = Style { color: :numbered(239) }
 const fixed_style = Style { color: :numbered(230), bold: true }
+pub const gap_style = Style { color: :numbered(84), bold: true }
 pub const loose_style = Style { color: :numbered(215), bold: true }
 pub const goal_style = Style { color: :numbered(16), background: :numbered(213), bold: true }
 const locked_style = Style { color: :numbered(213) }
@@ -34,7 +35,7 @@ pub fn draw(edit frame: Frame, scene: Scene, list: WordList) {
   top = origin(frame.rows, grid.height, scene.spot.y)
   for y in 0..grid.height {
     for x in 0..grid.width {
-      cell = cell_at(scene, Spot { x, y })
+      cell = cell_at(scene, Spot { x, y }, list)
       frame.put(left + x * cell_columns, top + y, cell.text, cell.style)
     }
   }
@@ -77,7 +78,7 @@ fn origin(room: Int, size: Int, focus: Int) -> Int {
   if room >= size { (room - size) / 2 } else { (room / 2 - focus).clamp(room - size, 0) }
 }
 
-fn cell_at(scene: Scene, spot: Spot) -> Cell {
+fn cell_at(scene: Scene, spot: Spot, list: WordList) -> Cell {
   if spot == scene.spot {
     style = if scene.outcome is :caught { caught_style } else { her_style }
     return Cell { text: "({scene.worn.text()})", style }
@@ -89,7 +90,7 @@ fn cell_at(scene: Scene, spot: Spot) -> Cell {
   }
 
   is_lit = scene.is_watched(spot)
-  var cell = ground(scene, spot, is_lit)
+  var cell = ground(scene, spot, is_lit, list)
   if is_lit and cell.style.background is :usual { cell.style.background = lamplight }
   cell
 }
@@ -101,18 +102,23 @@ table pilcrow(facing: Direction) -> Str {
   :down  => " ¶v"
 }
 
-fn ground(scene: Scene, spot: Spot, is_lit: Bool) -> Cell {
+fn ground(scene: Scene, spot: Spot, is_lit: Bool, list: WordList) -> Cell {
   match scene.board.at(spot) {
     :wall => Cell { text: "▒▒▒", style: wall_style }
-    :pavement if scene.proofreaders.any(reader => reader.beat.covers(spot)) => Cell {
-      text: if is_lit { " : " } else { " - " },
-      style: beat_style,
-    }
-    :pavement => Cell { text: if is_lit { " · " } else { "   " }, style: lamplight_style }
+    :pavement if scene.has_gap_at(spot, list) => Cell { text: " _ ", style: gap_style }
+    :pavement => pavement(scene, spot, is_lit)
     :fixed(letter) => Cell { text: " {Char(letter)} ", style: fixed_style }
     :loose(letter) => Cell { text: "[{Char(letter)}]", style: loose_style }
     :cage(vowel) => Cell { text: "|{vowel.text()}|", style: goal_style }
     :gate if scene.board.captive() is none => Cell { text: "OUT", style: goal_style }
     :gate => Cell { text: "###", style: locked_style }
   }
+}
+
+fn pavement(scene: Scene, spot: Spot, is_lit: Bool) -> Cell {
+  if scene.proofreaders.first_where(reader => reader.beat.covers(spot)) is some(reader) {
+    return Cell { text: if reader.beat.heading.dx == 0 { " ╎ " } else { "╌╌╌" }, style: beat_style }
+  }
+
+  Cell { text: if is_lit { " · " } else { "   " }, style: lamplight_style }
 }

@@ -6,7 +6,7 @@ import ./words { WordList }
 // Plays a game whose streets are all this drawing, and returns the text on the screen.
 fn screen_after(rows: [Str], keys: Str, size: (Int, Int) = (80, 24)) -> Text {
   levels = Street.all.map(_ => Level { start: drawn(rows), solution: [] })
-  game = Game.of_levels(levels, WordList.parse("cat cot"), 0)
+  game = Game.of_levels(levels, WordList.parse("cat cot dog"), 0)
   var app = App { game, page: :street }, session = ui.Session.new(size)
   session.send_keys(keys)
   frame = session.render((edit provider) => with ui.View = edit provider { show(edit app) })
@@ -29,8 +29,8 @@ test "a vowel's key puts on that disguise, once it's free" {
 }
 
 test "a proofreader's beat and sight are shown" {
-  expect screen_after(["#@.>--...#"], "").contains("(A) +  ¶> :  :  ·  ·    ▒")
-  expect screen_after(["#@.>--...#"], "  ").contains("(A) +  -  -  ¶> ·  ·  · ▒")
+  expect screen_after(["#@.>--...#"], "").contains("(A) +  ¶>╌╌╌╌╌╌ ·  ·    ▒")
+  expect screen_after(["#@.>--...#"], "  ").contains("(A) + ╌╌╌╌╌╌ ¶> ·  ·  · ▒")
   expect screen_after(["#@.<#"], " ").contains("Caught and deleted!")
 }
 
@@ -42,6 +42,12 @@ test "her neighbors are marked on the map, and described below it" {
 
 test "a disguise that would be noticed says what he remembers" {
   expect screen_after(["@O.......", "C.T.----<"], "lj  ").contains("O  ? COT, was CAT")
+}
+
+test "a gap is underlined once one of her disguises would fill it" {
+  screen = screen_after(["@O..C.T.D.G.C.TX#"], "")
+  expect screen.contains(" C  _  T     D     G     C     T  X ")
+  expect screen_after(["@O..C.T.D.G.C.TX#"], "l").contains(" C  _  T     D  _  G     C     T  X ")
 }
 
 test "a small screen scrolls to follow her" {

@@ -18,6 +18,7 @@ pub type Word = List<u8>
 
 pub type WordList { pub readonly all: Set<Word>, by_vowel: [List<Word>; 5] }
 
+// This has no words of two letters, which would put a hiding place beside nearly every consonant.
 const built_in_text: [u8] = embed "words.txt"
 
 const byte_order_mark: [u8] = [0xef, 0xbb, 0xbf]

@@ -16,6 +16,6 @@ test "a word needs one vowel, a consonant and nothing else" {
 test "every word in the game's own list is short and playable, and each vowel has plenty" {
   list = WordList.built_in()
   expect list.all.size == built_in_text.words().count()
-  expect list.all.all(word => word.size <= 5)
+  expect list.all.all(word => 3 <= word.size <= 5)
   for vowel in Vowel.all { expect list.with_vowel(vowel).size >= 200 }
 }

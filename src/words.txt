@@ -1,4 +1,3 @@
-ad ah am an as at aw ax ha ma pa
 act add adz aft all amp and ant any app apt arc ark arm art ash ask asp awl bad bag ban bar bat bay
 bra cab cad cam can cap car cat caw dab dad dam day fad fan far fat fax gab gag gal gap gas gay had
 hag ham has hat hay jab jam jar jaw jay lab lad lag lap law lax lay mad man map mar mat maw max may
@@ -30,7 +29,6 @@ sprat spray stack staff stalk stall stamp stand stank stark stars start stash st
 swamp swarm tacky tally tasty thank track tract tramp trash trawl twang waltz watch whack wharf
 wrath yacht
 
-be eh ex he me we ye
 bed beg bet den dew ebb egg elf elk elm end err fed fen few fez gel gem get hem hen her hew hex hey
 jet keg ken key led leg let men met net new peg pen pep per pet pew red ref rep rev set sew she ten
 the vet vex web wed wet yen yes yet yew zen
@@ -47,7 +45,6 @@ dress dwell dwelt empty entry ferry fetch fleck flesh fresh jelly jetty knelt me
 penny perch pesky petty press shelf shell shred shrew slept smell smelt speck spell spelt spend
 spent stern strew swell swept tempt tenth theft trend welsh wreck wrest
 
-hi id if in is it pi
 bib bid big bin bit did dig dim din dip fib fig fin fir fit fix gig gin hid him hip his hit icy ilk
 ill imp ink inn irk its ivy jib jig kid kin kit lid lip lit mid mix nib nil nip nit pig pin pip pit
 rib rid rig rim rip sin sip sir sit six ski tic tin tip vim wig win wit yip zip
@@ -71,7 +68,6 @@ slink smirk smith sniff spicy spill spiny split sprig stick stiff still stilt st
 strip swift swing swirl swish thick thing think third tight trick trill twirl twist which whiff
 whirl whisk width windy witch witty wring wrist
 
-do go ho lo no of oh on or ow ox so to
 bob bog bop bow box boy cob cod cog con cop cot cow coy doc dog don dot fob fog fop for fox fro gob
 god got hob hod hog hop hot how job jog jot joy lob log lop lot low mob mod mom mop mow nod nor not
 now odd off oft old opt orb owl own pod pop pot pow pox pro rob rod rot row sob sod son sop sow soy
@@ -93,7 +89,6 @@ mossy north notch poppy porch prong prowl proxy rocky rowdy scoff scold scorn sc
 shown sloth smock snort snowy songs sorry sport stock stomp stony stork storm story sword sworn
 thorn throb throw tongs torch troll words wordy works world worry worst worth wrong
 
-uh um up us
 bud bug bum bun bus but buy cub cud cup cur cut dub dud dug dun flu fun fur gnu gum gun gut guy hub
 hug huh hum hut jug jut lug mud mug mum nub nun nut pub pug pun pup pus put rub rug rum run rut sub
 sum sun sup tub tug tux ugh ups urn yum yup
