@@ -5,11 +5,15 @@ import ./marks { Mark }
 import ./street_view
 import ./words { Vowel }
 
-const strong = Style { bold: true }
-
 fn plain(text: Str) -> Run { Run { text } }
 
-fn sample(text: Str, style: Style) -> Run { Run { text, style } }
+fn bold(text: Str) -> Run { Run { text, style: Style { bold: true } } }
+
+// Shows something as it looks on the street.
+fn sample(text: Str, style: Style) -> Run {
+  background = if style.background is :usual { street_view.night } else { style.background }
+  Run { text, style: Style { ..style, background } }
+}
 
 fn sample_mark(mark: Mark) -> Run {
   sample(" {street_view.symbol(mark)} ", street_view.mark_style(mark))
@@ -18,7 +22,7 @@ fn sample_mark(mark: Mark) -> Run {
 pub fn how_to_play() -> List<List<Run>> {
   her = sample("(A)", street_view.her_style)
   [
-    [sample("A   V O W E L   A T   L A R G E", strong)],
+    [bold("A   V O W E L   A T   L A R G E")],
     [],
     [plain("Vowels are banned from the city. You're A, going in to free the other four.")],
     [],
@@ -67,7 +71,7 @@ pub fn how_to_play() -> List<List<Run>> {
     [plain("a e i o u           change disguise      ?   show this page")],
     [plain("                                         q   quit")],
     [],
-    [sample("Press Enter to play.", strong)],
+    [bold("Press Enter to play.")],
   ]
 }
 
@@ -75,7 +79,7 @@ pub fn ending(game: Game) -> List<List<Run>> {
   tally = game.tally
   [
     [plain("Th  c ty w k s t  f nd  t c n sp  k  g  n.")],
-    [sample("The city wakes to find it can speak again.", strong)],
+    [bold("The city wakes to find it can speak again.")],
     [],
     Vowel.all.flat_map(vowel => [sample("({vowel.text()})", street_view.her_style), plain(" ")]),
     [],
@@ -85,7 +89,7 @@ pub fn ending(game: Game) -> List<List<Run>> {
         "You were caught {times(tally.catches)}, and raised suspicion {times(tally.suspicions)}."
       ),
     ],
-    [plain("The editor's verdict: "), sample(verdict(tally), strong)],
+    [plain("The editor's verdict: "), bold(verdict(tally))],
     [],
     [plain("For this city again, use --seed {game.seed}. Press Enter to leave.")],
   ]

@@ -25,6 +25,9 @@ pub const proofreader_style = Style {
 
 pub const staring_style = Style { color: :numbered(16), background: :numbered(220), bold: true }
 const beat_style = Style { color: :numbered(131) }
+
+// The street has its own background, so that it can be read on a light terminal too.
+pub const night = Color.numbered(234)
 const lamplight = Color.numbered(58)
 const lamplight_style = Style { color: :numbered(143) }
 
@@ -91,7 +94,10 @@ fn cell_at(scene: Scene, spot: Spot, list: WordList) -> Cell {
 
   is_lit = scene.is_watched(spot)
   var cell = ground(scene, spot, is_lit, list)
-  if is_lit and cell.style.background is :usual { cell.style.background = lamplight }
+  if cell.style.background is :usual {
+    cell.style.background = if is_lit { lamplight } else { night }
+  }
+
   cell
 }
 
