@@ -69,7 +69,7 @@ pub fn how_to_play() -> List<List<Run>> {
     [plain("arrows or h j k l   move                 z   take a move back")],
     [plain("space               wait a turn          r   restart the street")],
     [plain("a e i o u           change disguise      ?   show this page")],
-    [plain("                                         q   quit")],
+    [plain("p                   pencil in hints      q   quit")],
     [],
     [bold("Press Enter to play.")],
   ]

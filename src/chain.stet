@@ -24,6 +24,21 @@ pub fn Stop.spot(self) -> Spot {
 
 pub data Chain { board: Board, start: Spot, stops: List<Stop> }
 
+// Returns the letter that belongs on each empty cell of the chain's words: the vowel for a gap, and
+// the consonant for the place that it should be pushed to.
+pub fn Chain.missing_letters(self) -> Map<Spot, u8> {
+  var letters = Map<Spot, u8>()
+  for stop in @stops {
+    :hide(place) = stop else continue
+    letters[place.spot] = place.vowel.letter
+    if place.push is some(push) and @board.at(push.from.toward(push.direction)) is :loose(letter) {
+      letters[push.from.toward(push.direction, push.steps + 1)] = letter
+    }
+  }
+
+  letters
+}
+
 // `captive` is caged on this street, and `freed` were freed before it.
 pub data Cast { freed: List<Vowel>, captive: Vowel? }
 

@@ -43,3 +43,18 @@ test "one word is enough for a chain, and with none the street is bare" {
   expect hiding_places(chain_for(WordList.parse("cat"), 1)).size >= 6
   expect hiding_places(chain_for(WordList.parse(""), 1)).is_empty()
 }
+
+test "the missing letters finish every word of the chain" (seed: u32) {
+  list = WordList.built_in()
+  chain = chain_for(list, seed)
+  letters = chain.missing_letters()
+  var board = copy chain.board
+  for spot, letter in letters {
+    if words.vowel_for(letter) is none { board.put(spot, :fixed(letter)) }
+  }
+
+  for place in hiding_places(chain) {
+    expect letters.get(place.spot) == place.vowel.letter
+    expect hiding.word_at(board, place.spot, place.vowel, list) is not none
+  }
+}

@@ -25,8 +25,8 @@ pub table Street | title: Str | captive: Vowel? | corners: CornerCount | proofre
   margin  | "The Margin"    | none | 12 | 6 | 2
 }
 
-// A street as she first finds it, with moves that win it.
-pub data Level { start: Scene, solution: List<Move> }
+// A street as she first finds it, with moves that win it and the letters that a hint pencils in.
+pub data Level { start: Scene, solution: List<Move>, hints: Map<Spot, u8> = Map() }
 
 pub data Unbuildable {}
 
@@ -61,7 +61,11 @@ fn try_to_build(street: Street, list: WordList, edit rng: Rng) -> Level? {
     level = try with_proofreader(level.start, route, (first, end), chain, legs, list, edit rng)
   }
 
-  if sneaking.can_pass_unseen(level.start) { none } else { level }
+  if sneaking.can_pass_unseen(level.start) {
+    none
+  } else {
+    Level { ..level, hints: chain.missing_letters() }
+  }
 }
 
 fn with_proofreader(

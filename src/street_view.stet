@@ -10,6 +10,7 @@ const cell_columns = 3
 const wall_style = Style { color: :numbered(239) }
 const fixed_style = Style { color: :numbered(230), bold: true }
 pub const gap_style = Style { color: :numbered(84), bold: true }
+const hint_style = Style { color: :numbered(117), italic: true }
 pub const loose_style = Style { color: :numbered(215), bold: true }
 pub const goal_style = Style { color: :numbered(16), background: :numbered(213), bold: true }
 const locked_style = Style { color: :numbered(213) }
@@ -33,12 +34,14 @@ const lamplight_style = Style { color: :numbered(143) }
 
 data Cell { text: Text, style: Style = Style {} }
 
-pub fn draw(edit frame: Frame, scene: Scene, list: WordList) {
+// `hints` has the letters to pencil in on empty cells.
+pub fn draw(edit frame: Frame, scene: Scene, list: WordList, hints: Map<Spot, u8>) {
   left = origin(frame.columns, grid.width * cell_columns, scene.spot.x * cell_columns + 1)
   top = origin(frame.rows, grid.height, scene.spot.y)
   for y in 0..grid.height {
     for x in 0..grid.width {
-      cell = cell_at(scene, Spot { x, y }, list)
+      spot = Spot { x, y }
+      cell = cell_at(scene, spot, list, hints.get(spot))
       frame.put(left + x * cell_columns, top + y, cell.text, cell.style)
     }
   }
@@ -81,7 +84,7 @@ fn origin(room: Int, size: Int, focus: Int) -> Int {
   if room >= size { (room - size) / 2 } else { (room / 2 - focus).clamp(room - size, 0) }
 }
 
-fn cell_at(scene: Scene, spot: Spot, list: WordList) -> Cell {
+fn cell_at(scene: Scene, spot: Spot, list: WordList, hint: u8?) -> Cell {
   if spot == scene.spot {
     style = if scene.outcome is :caught { caught_style } else { her_style }
     return Cell { text: "({scene.worn.text()})", style }
@@ -94,6 +97,10 @@ fn cell_at(scene: Scene, spot: Spot, list: WordList) -> Cell {
 
   is_lit = scene.is_watched(spot)
   var cell = ground(scene, spot, is_lit, list)
+  if hint is some(letter) and scene.board.at(spot) is :pavement {
+    cell = Cell { text: " {Char(letter.lower_ascii())} ", style: hint_style }
+  }
+
   if cell.style.background is :usual {
     cell.style.background = if is_lit { lamplight } else { night }
   }

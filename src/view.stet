@@ -7,11 +7,11 @@ import ./scene { Move }
 import ./status_view
 import ./street_view
 
-const key_line = "arrows move  space wait  aeiou disguise  z undo  r restart  ? help  q quit"
+const key_line = "arrows move  space wait  aeiou disguise  z undo  p hints  ? help  q quit"
 
 pub type Page = help | street | confirming_quit
 
-pub data App { game: Game, page: Page = :help }
+pub data App { game: Game, page: Page = :help, shows_hints: Bool = false }
 
 // This runs again after every key, so the state only changes inside a handler.
 pub fn show(edit app: App) {
@@ -28,12 +28,12 @@ pub fn show(edit app: App) {
       if ui.is_pressed(:char('q')) { app.page = :confirming_quit }
     }
     :street => {
-      street(app.game)
+      street(app)
       street_keys(edit app)
     }
     // Nothing is saved, and q is next to a.
     :confirming_quit => {
-      street(app.game)
+      street(app)
       ui.dialog("quit", "Leave the city?", () => {
         ui.text("This game will be lost. Press y to quit, or n to stay.")
         if ui.is_pressed(:char('y')) { ui.quit() }
@@ -43,9 +43,11 @@ pub fn show(edit app: App) {
   }
 }
 
-fn street(game: Game) {
+fn street(app: App) {
+  game = app.game
+  hints = if app.shows_hints { game.level().hints } else { Map() }
   centered(status_view.heading(game))
-  ui.canvas((edit frame) => street_view.draw(edit frame, game.scene, game.list))
+  ui.canvas((edit frame) => street_view.draw(edit frame, game.scene, game.list, hints))
   centered([status_view.message(game)])
   centered(status_view.step_marks(game.scene, game.list))
   centered(status_view.disguise_marks(game.scene, game.list))
@@ -56,6 +58,7 @@ fn street_keys(edit app: App) {
   if ui.is_pressed(:char('q')) { app.page = :confirming_quit }
   if ui.is_pressed(:char('?')) { app.page = :help }
   if ui.is_pressed(:char('z')) or ui.is_pressed(:backspace) { app.game.take_back() }
+  if ui.is_pressed(:char('p')) { app.shows_hints = not app.shows_hints }
   if ui.is_pressed(:char('r')) { app.game.restart_street() }
   if ui.is_pressed(:enter) { app.game.enter_next_street() }
   ui.intercept_keys(event => {

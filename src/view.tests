@@ -1,11 +1,13 @@
 // A Session runs the view with no terminal.
 import ./city { Level, Street }
 import ./drawings { drawn }
+import ./grid { Spot }
 import ./words { WordList }
 
 // Plays a game whose streets are all this drawing, and returns the text on the screen.
 fn screen_after(rows: [Str], keys: Str, size: (Int, Int) = (80, 24)) -> Text {
-  levels = Street.all.map(_ => Level { start: drawn(rows), solution: [] })
+  hints = Map.of_pairs([(Spot { x: 4, y: 0 }, u8('O'))])
+  levels = Street.all.map(_ => Level { start: drawn(rows), solution: [], hints })
   game = Game.of_levels(levels, WordList.parse("cat cot dog"), 0)
   var app = App { game, page: :street }, session = ui.Session.new(size)
   session.send_keys(keys)
@@ -48,6 +50,11 @@ test "a gap is underlined once one of her disguises would fill it" {
   screen = screen_after(["@O..C.T.D.G.C.TX#"], "")
   expect screen.contains(" C  _  T     D     G     C     T  X ")
   expect screen_after(["@O..C.T.D.G.C.TX#"], "l").contains(" C  _  T     D  _  G     C     T  X ")
+}
+
+test "p pencils in the hints, and rubs them out again" {
+  expect screen_after(["@..C.T"], "p").contains(" C  o  T ")
+  expect screen_after(["@..C.T"], "pp").contains(" C  _  T ")
 }
 
 test "a small screen scrolls to follow her" {
