@@ -31,7 +31,16 @@ pub fn Scene.new(take board: Board, start: Spot, take freed: List<Vowel>) -> Sce
 pub fn Scene.post(edit self, take reader: Proofreader) { @proofreaders.push(reader) }
 
 // Returns the word that she's hiding in.
-pub fn Scene.word(self, list: WordList) -> Word? { hiding.word_at(@board, @spot, @worn, list) }
+pub fn Scene.word(self, list: WordList) -> Word? {
+  claim (result is not none) == @is_in_a_word(list)
+  claim if result is some(word) { hiding.completes(@board, @spot, @worn, word) }
+
+  hiding.word_at(@board, @spot, @worn, list)
+}
+
+spec fn Scene.is_in_a_word(self, list: WordList) -> Bool {
+  any word in list.all { hiding.completes(@board, @spot, @worn, word) }
+}
 
 pub fn Scene.can_wear(self, vowel: Vowel) -> Bool { vowel == :a or @freed.has(vowel) }
 
@@ -50,6 +59,26 @@ pub fn Scene.suspicions(self) -> Int { @proofreaders.sum(reader => reader.suspic
 // watching before her move are the ones that it has to reckon with.
 pub fn Scene.play(edit self, move: Move, list: WordList) {
   claim if fails { identical(self, old self) }
+  claim if old @outcome == :at_large and move is :wait { succeeds }
+
+  // No consonant is lost or made. One only moves if it's loose and she steps into its place.
+  claim every spot: Spot {
+    before = (old @board).at(spot)
+    if before.letter() is not none and @board.at(spot) != before {
+      before is :loose(_)
+        and @spot == spot
+        and move is :step(direction)
+        and @board.at(spot.toward(direction)) == before
+    }
+  }
+
+  claim every spot: Spot {
+    if @board.at(spot).letter() is not none and @board.at(spot) != (old @board).at(spot) {
+      move is :step(direction)
+        and spot == @spot.toward(direction)
+        and @board.at(spot) == (old @board).at(@spot)
+    }
+  }
 
   // A vowel is only freed by reaching its cage, and nobody is left behind.
   claim every vowel: Vowel {
@@ -63,9 +92,11 @@ pub fn Scene.play(edit self, move: Move, list: WordList) {
   // She's caught exactly when she's seen outside a word, unless she has just left by the gate.
   claim if succeeds and @outcome != :escaped {
     (@outcome == :caught)
-      == (@word(list) is none and any reader in old @proofreaders { reader.sees(@board, @spot) })
+      == (not @is_in_a_word(list)
+        and any reader in old @proofreaders { reader.sees(@board, @spot) })
   }
 
+  claim if fails or @outcome != :at_large { identical(@proofreaders, old @proofreaders) }
   claim @proofreaders.size == (old @proofreaders).size
   claim if succeeds and @outcome == :at_large {
     every i, reader in @proofreaders {
