@@ -1,5 +1,4 @@
 // The vowels, and the list of words that a vowel can hide in.
-import arrays
 
 pub table Vowel | letter: u8 {
   a             | 'A'
@@ -16,7 +15,8 @@ pub fn vowel_for(letter: u8) -> Vowel? { Vowel.all.first_where(vowel => vowel.le
 // A word's letters, as ASCII capitals.
 pub type Word = List<u8>
 
-pub type WordList { pub readonly all: Set<Word>, by_vowel: [List<Word>; 5] }
+pub type WordList { pub readonly all: Set<Word>, by_vowel: List<List<Word>> }
+  where by_vowel.size == Vowel.all.size
 
 // This has no words of two letters, which would put a hiding place beside nearly every consonant.
 const built_in_text: [u8] = embed "words.txt"
@@ -34,7 +34,7 @@ pub fn WordList.parse(text: [u8]) -> WordList {
     if is_playable(word) { all.add(word) }
   }
 
-  by_vowel = arrays.map(Vowel.all, vowel => all.keys().filter(word => word.has(vowel.letter)))
+  by_vowel = Vowel.all.map(vowel => all.keys().filter(word => word.has(vowel.letter)))
   WordList { all, by_vowel }
 }
 
