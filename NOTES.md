@@ -18,3 +18,21 @@
 5. Every street that I'm given can be won, without making anyone suspicious.
 6. A push moves one loose consonant by one cell. No letter is ever lost, and fixed ones never move.
 7. I can wear only A and the vowels that I've freed, and I can't leave a vowel behind.
+
+## Other rules
+- If she completes a word both ways, a proofreader reads and remembers the one across.
+- A proofreader sees a half circle with a radius of four cells, ahead and to both sides. Walls
+  block his view, and letters don't.
+- He takes a turn to turn around, which he does at the end of his beat, at a letter, or at her.
+- No proofreader can see the cell that she starts on, unless suspicion or a pushed letter changes
+  his rounds.
+- Reaching the gate is an escape, even if it's watched.
+- A caged vowel isn't part of any word.
+- A consonant can only be pushed onto empty pavement, and only one at a time.
+- A move that can't be made takes no turn. A move that gets her caught is allowed.
+- She starts each street as A, and the vowels are freed in the order E, I, O, U.
+- Taking a move back also takes back the turn and any suspicion, but a capture stays in the final
+  tally. A finished street can't be reopened.
+- A street that she could cross in 200 turns without hiding isn't used.
+- Nothing is saved, so quitting asks first.
+- A word list that can't be read or used ends the program with exit code 2.
