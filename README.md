@@ -55,8 +55,9 @@ be hidden but raise suspicion, and `x` if you'd be caught.
 - You're hidden exactly when the entire run of letters through you, across or down, is in the list.
 - A move that doesn't take you through the gate gets you caught exactly when a proofreader sees you
   and you aren't hidden. Which cells he sees is only tested.
-- A proofreader grows suspicious exactly when he sees you in a word that differs from the one that
-  he last saw on that cell. He remembers only what he has seen, and forgets nothing.
+- Until the street ends, a proofreader grows suspicious exactly when he sees you in a word that
+  differs from the one that he last saw on that cell. He remembers only what he has seen, and
+  forgets nothing.
 - A move never loses or makes a consonant. Only a loose one moves, by one cell, when you push it.
 - On a street, you can only wear A or a vowel that's free, you free one only by reaching its cage,
   and you can't leave while one is caged. Carrying them to the next street is only tested.

@@ -87,6 +87,10 @@ pub fn Scene.play(edit self, move: Move, list: WordList) {
         or succeeds and move is :step(_) and (old @board).at(@spot) == :cage(vowel))
   }
 
+  claim if succeeds {
+    (@outcome == :escaped) == (move is :step(_) and @board.at(@spot) is :gate)
+  }
+
   claim if succeeds and @outcome == :escaped { @board.captive() is none }
 
   // She's caught exactly when she's seen outside a word, unless she has just left by the gate.
