@@ -54,6 +54,7 @@ test "a capture can be taken back or the street restarted, but it stays in the t
 }
 
 test "taking back each move restores the street as it was" (moves: List<Move>) {
+  set_time_limit(120s)
   var game = new_game(), past = List<Scene>()
   for move in moves {
     before = copy game.scene

@@ -1,4 +1,4 @@
-// Draws a street, with three columns to a cell. Color only repeats what the characters say.
+// Draws a street, with three columns to a cell. Every mark is a character as well as a color.
 import extra/tui { Color, Frame, Style }
 import ./grid { Direction, Spot, Tile }
 import ./marks { Mark }

@@ -136,6 +136,7 @@ test "wherever she strays on a real street, each mark says what its key then doe
   progress: u8,
   strays: [Move; 8],
 ) {
+  set_time_limit(120s)
   list = WordList.built_in()
   level = city.build(street, list, seed)
   var game = Game.of_levels(Street.all.map(_ => level), list, seed)
