@@ -2,12 +2,12 @@
 import ./grid { Board, Direction, Spot, Tile }
 import ./scene { Move, Scene }
 import ./proofreader { Beat, Proofreader }
-import ./words { WordList }
+import ./words { Vowel, WordList }
 
 // `#` is a wall, `$` is the gate and `@` is where she stands. A capital vowel is in a cage, any
 // other capital is a fixed consonant, and a small letter is a loose one. Anything else is pavement.
 // An arrow, such as `>`, is a proofreader whose beat goes on for as long as there are `-` cells.
-pub fn drawn(rows: [Str]) -> Scene {
+pub fn drawn(rows: [Str], freed: [Vowel] = []) -> Scene {
   var board = Board.new(), start = Spot { x: 0, y: 0 }
   for y, row in rows {
     for x, symbol in row.bytes {
@@ -16,7 +16,7 @@ pub fn drawn(rows: [Str]) -> Scene {
     }
   }
 
-  var scene = Scene.new(board, start, [])
+  var scene = Scene.new(board, start, copy freed)
   for y, row in rows {
     for x, symbol in row.bytes {
       if symbol is '<' | '>' | '^' | 'v' and move_for(symbol) is :step(heading) {

@@ -33,12 +33,20 @@ pub spec fn completes(board: Board, spot: Spot, vowel: Vowel, word: [u8]) -> Boo
   }
 }
 
+pub spec fn completes_across(board: Board, spot: Spot, vowel: Vowel, word: [u8]) -> Bool {
+  any index in 0..word.size { spells(board, spot, vowel, :right, word, index) }
+}
+
 // Returns the word that `vowel` would complete on `spot`. If there's one each way, a proofreader
 // reads the one across.
 pub fn word_at(board: Board, spot: Spot, vowel: Vowel, list: WordList) -> Word? {
   claim if result is some(word) { list.all.has(word) and completes(board, spot, vowel, word) }
   claim if result is none {
     every word in list.all { not completes(board, spot, vowel, word) }
+  }
+
+  claim every word in list.all {
+    if completes_across(board, spot, vowel, word) { result == some(word) }
   }
 
   across = run_through(board, spot, vowel, :right)

@@ -30,10 +30,16 @@ pub fn Scene.new(take board: Board, start: Spot, take freed: List<Vowel>) -> Sce
 
 pub fn Scene.post(edit self, take reader: Proofreader) { @proofreaders.push(reader) }
 
-// Returns the word that she's hiding in.
+// Returns the word that she's hiding in, which is the one that a proofreader reads and remembers.
 pub fn Scene.word(self, list: WordList) -> Word? {
   claim (result is not none) == @is_in_a_word(list)
-  claim if result is some(word) { hiding.completes(@board, @spot, @worn, word) }
+  claim if result is some(word) {
+    list.all.has(word) and hiding.completes(@board, @spot, @worn, word)
+  }
+
+  claim every word in list.all {
+    if hiding.completes_across(@board, @spot, @worn, word) { result == some(word) }
+  }
 
   hiding.word_at(@board, @spot, @worn, list)
 }

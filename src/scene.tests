@@ -115,3 +115,11 @@ test "each proofreader has his own memory" {
   expect changed.proofreaders.all(reader => reader.memory.size == 1)
   expect changed.proofreaders.map(reader => reader.suspicions) == [1, 0]
 }
+
+test "where two words cross he remembers the one across, until only the one down is left" {
+  // As A she's in both BAG and CAT, and as O she's only in COT.
+  street = drawn([".C...", "B@G.<", ".T..."], freed: [:o])
+  expect after(street, ".").proofreaders[0].memory.values() == [copy "BAG".bytes]
+  changed = after(street, "..O")
+  expect changed.proofreaders[0].memory.values() == [copy "COT".bytes] and changed.suspicions() == 1
+}
