@@ -22,7 +22,8 @@
 ## Other rules
 - If she completes a word both ways, a proofreader reads and remembers the one across.
 - A proofreader sees a half circle with a radius of four cells, ahead and to both sides. Walls
-  block his view, and letters don't.
+  block his view, and letters don't. At a corner, a wall blocks it if it's the cell nearest to the
+  straight line between them, in one of the columns (or for a steep line, rows) on the way.
 - He takes a turn to turn around, which he does at the end of his beat, at a letter, or at her.
 - No proofreader can see the cell that she starts on, unless suspicion or a pushed letter changes
   his rounds.

@@ -71,3 +71,56 @@ test "he turns back at a letter or at her" {
   expect walk("...t.", Spot { x: 4, y: 0 }) == [2, 2, 1, 1, 2, 2, 1, 1]
   expect walk(".....", Spot { x: 3, y: 0 }) == [2, 2, 1, 1, 2, 2, 1, 1]
 }
+
+// Returns the drawing with `*` on each empty cell that he sees.
+fn lit(drawing: Str) -> Text {
+  rows = drawing.lines()
+  street = drawn(rows)
+  var lines = List<Text>()
+  for y, row in rows {
+    var line = ""
+    for x, symbol in row.bytes {
+      line.push_char(
+        if symbol == '.' and street.is_watched(Spot { x, y }) { '*' } else { Char(symbol) }
+      )
+    }
+
+    lines.push(line)
+  }
+
+  lines.join("\n")
+}
+
+fn expect_light(drawing: Str) { expect lit(drawing.replace("*", ".")) == drawing }
+
+test "a corner hides the street beyond it, and more of it the further back he stands" {
+  expect_light("""
+    ..>***
+    ###***
+    ###***
+    ###.**
+    """)
+
+  // The line to the first dark cell runs midway between two, and takes the one further aside.
+  expect_light("""
+    .>****
+    ###.**
+    ###...
+    ###...
+    """)
+  expect_light("""
+    >****.
+    ###...
+    ###...
+    """)
+}
+
+test "a pillar casts a shadow, which is the same to his left as to his right" {
+  expect_light("""
+    ****v****
+    **.#*#.**
+    ....*....
+    ...***...
+    ...***...
+    """)
+}
