@@ -27,6 +27,14 @@ pub table Direction.sideways(self) -> Direction {
 pub data Spot { x: Int, y: Int }
 
 pub fn Spot.toward(self, direction: Direction, steps: Int = 1) -> Spot {
+  // The claims on a turn find cells by this function too, so it has one that doesn't use the table.
+  claim match direction {
+    :left => result.x == @x - steps and result.y == @y
+    :right => result.x == @x + steps and result.y == @y
+    :up => result.x == @x and result.y == @y - steps
+    :down => result.x == @x and result.y == @y + steps
+  }
+
   Spot { x: @x + direction.dx * steps, y: @y + direction.dy * steps }
 }
 
@@ -74,6 +82,14 @@ pub fn Board.put(edit self, spot: Spot, tile: Tile) {
 pub fn Board.captive(self) -> Vowel? {
   claim if result is none {
     every spot: Spot { @at(spot) is not :cage(_) }
+  }
+
+  claim if result is some(vowel) {
+    any spot: Spot { @at(spot) == :cage(vowel) }
+  }
+
+  proof if @tiles.find_where(tile => tile is :cage(_)) is some(index) {
+    prove @at(Spot { x: index % width, y: index / width }) == @tiles[index]
   }
 
   :cage(vowel) = (try @tiles.first_where(tile => tile is :cage(_))) else return none

@@ -1,5 +1,5 @@
 // One street as it stands, and the rules of a turn. This module knows nothing about the screen.
-import ./grid { Board, Direction, Spot }
+import ./grid { Board, Direction, Spot, Tile }
 import ./hiding
 import ./proofreader { Proofreader }
 import ./words { Vowel, Word, WordList }
@@ -61,11 +61,63 @@ pub fn Scene.is_watched(self, spot: Spot) -> Bool {
 
 pub fn Scene.suspicions(self) -> Int { @proofreaders.sum(reader => reader.suspicions) }
 
+// Says which moves are fair. It's written from the rules, and shares no code with `play`.
+pub spec fn Scene.allows(self, move: Move) -> Bool {
+  @outcome == :at_large and match move {
+    :wait => true
+    :wear(vowel) => vowel != @worn and (vowel == :a or @freed.has(vowel))
+    :step(direction) => {
+      next = @spot.toward(direction)
+      beyond = next.toward(direction)
+      @is_vacant(next) and match @board.at(next) {
+        :pavement | :cage(_) => true
+        :wall | :fixed(_) => false
+        :loose(_) => @board.at(beyond) is :pavement and @is_vacant(beyond)
+        :gate => every spot: Spot { @board.at(spot) is not :cage(_) }
+      }
+    }
+  }
+}
+
+spec fn Scene.is_vacant(self, spot: Spot) -> Bool {
+  every reader in @proofreaders { reader.spot != spot }
+}
+
+// Returns what a fair move leaves on `spot`. A step opens a cage or pushes a loose consonant, and
+// nothing else ever changes.
+spec fn Scene.tile_after(self, move: Move, spot: Spot) -> Tile {
+  :step(direction) = move else return @board.at(spot)
+  next = @spot.toward(direction)
+  match @board.at(next) {
+    :cage(_) | :loose(_) if spot == next => :pavement
+    :loose(letter) if spot == next.toward(direction) => :loose(letter)
+    else => @board.at(spot)
+  }
+}
+
 // Plays one turn: she moves, the proofreaders look, and then they walk. So the cells that they're
 // watching before her move are the ones that it has to reckon with.
 pub fn Scene.play(edit self, move: Move, list: WordList) {
   claim if fails { identical(self, old self) }
-  claim if old @outcome == :at_large and move is :wait { succeeds }
+  claim succeeds == (old self).allows(move)
+
+  // A fair move takes one turn, and does what she asked for and no more.
+  claim if succeeds {
+    @turns == old @turns + 1 and match move {
+      :step(direction) => @spot == (old @spot).toward(direction) and @worn == old @worn
+      :wear(vowel) => @spot == old @spot and @worn == vowel
+      :wait => @spot == old @spot and @worn == old @worn
+    }
+  }
+
+  claim if succeeds {
+    every spot: Spot { @board.at(spot) == (old self).tile_after(move, spot) }
+  }
+
+  // She never steps into a wall, a letter or a proofreader.
+  claim if succeeds and move is :step(_) {
+    @board.at(@spot) is :pavement | :gate and (old self).is_vacant(@spot)
+  }
 
   // No consonant is lost or made. One only moves if it's loose and she steps into its place.
   claim every spot: Spot {
