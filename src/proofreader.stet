@@ -154,7 +154,7 @@ pub spec fn Proofreader.follows(
   her: Spot,
   word: Word?,
 ) -> Bool {
-  reads = word is not none and before.sees(board, her)
+  reads = word is not none and before.has_in_sight(board, her)
   differs = before.memory.has(her) and before.memory.get(her) != word
   @suspicions == before.suspicions + (if reads and differs { 1 } else { 0 })
     and (@suspicions > before.suspicions or @staring <= before.staring)

@@ -151,11 +151,12 @@ pub fn Scene.play(edit self, move: Move, list: WordList) {
 
   claim if succeeds and @outcome == :escaped { @board.captive() is none }
 
-  // She's caught exactly when she's seen outside a word, unless she has just left by the gate.
+  // She's caught exactly when she's seen outside a word, unless she has just left by the gate. What
+  // counts is the light as it was drawn before her move, whatever she has pushed since.
   claim if succeeds and @outcome != :escaped {
     (@outcome == :caught)
       == (not @is_in_a_word(list)
-        and any reader in old @proofreaders { reader.sees(@board, @spot) })
+        and any reader in old @proofreaders { reader.has_in_sight(old @board, @spot) })
   }
 
   claim if fails or @outcome != :at_large { identical(@proofreaders, old @proofreaders) }
@@ -171,6 +172,10 @@ pub fn Scene.play(edit self, move: Move, list: WordList) {
     :step(direction) => @step(direction)
     :wear(vowel) => @wear(vowel)
     :wait => {}
+  }
+
+  prove every x: Int, y: Int {
+    (@board.tile(x, y) is :wall) == ((old @board).tile(x, y) is :wall)
   }
 
   @turns += 1
