@@ -27,7 +27,7 @@
 - He takes a turn to turn around, which he does at the end of his beat, at a letter, or at her.
 - No proofreader can see the cell that she starts on, unless suspicion or a pushed letter changes
   his rounds.
-- Reaching the gate is an escape, even if it's watched.
+- Reaching the gate is an escape, even if it's watched, so an open gate is always marked as safe.
 - A caged vowel isn't part of any word.
 - A consonant can only be pushed onto empty pavement, and only one at a time.
 - A move that can't be made takes no turn. A move that gets her caught is allowed.

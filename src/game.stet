@@ -40,6 +40,9 @@ pub fn Game.is_won(self) -> Bool { @scene.outcome is :escaped and @next_street()
 pub fn Game.next_street(self) -> Street? { Street.all.get(Int(@street) + 1) }
 
 pub fn Game.play(edit self, move: Move) {
+  // A mark and a street's solution are both judged by `after`, so this ties them to the game.
+  claim identical(@scene, (old @scene).after(move, @list) else old @scene)
+
   @scene.play(move, @list) catch refusal {
     @refusal = refusal
     return

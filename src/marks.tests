@@ -20,3 +20,13 @@ test "a word that would be noticed is marked with the one that he remembers" {
   expect mark(watched, :wear(:o)) == :suspicious(copy "COT".bytes, copy "CAT".bytes)
   expect mark(watched, :wear(:e)) is none
 }
+
+test "the open gate is marked as safe even in his light, and the locked one isn't marked" {
+  expect mark(drawn(["@$.<"]), :step(:right)) == :unseen
+  expect mark(drawn(["E@$.<"]), :step(:right)) is none
+}
+
+test "nothing is marked once the street is over" {
+  over = after(drawn([each(".@$", ".@.<")]), ">")
+  expect mark(over, each(Move.wait, :step(:left))) is none
+}

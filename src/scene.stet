@@ -22,9 +22,12 @@ pub type Scene {
 }
   // She only wears her own face, or that of a vowel that she has freed.
   claim @worn == :a or @freed.has(@worn)
+  claim @spot.is_on_board()
 
 // `freed` has the vowels that she freed on earlier streets.
 pub fn Scene.new(take board: Board, start: Spot, take freed: List<Vowel>) -> Scene {
+  require start.is_on_board()
+
   Scene { board, spot: start, freed }
 }
 
@@ -44,7 +47,7 @@ pub fn Scene.word(self, list: WordList) -> Word? {
   hiding.word_at(@board, @spot, @worn, list)
 }
 
-spec fn Scene.is_in_a_word(self, list: WordList) -> Bool {
+pub spec fn Scene.is_in_a_word(self, list: WordList) -> Bool {
   any word in list.all { hiding.completes(@board, @spot, @worn, word) }
 }
 
@@ -187,6 +190,13 @@ pub fn Scene.play(edit self, move: Move, list: WordList) {
   }
 
   for edit reader in @proofreaders { reader.take_turn(@board, @spot, word) }
+}
+
+// Returns the scene that `play` would leave, or none if it would refuse the move.
+pub fn Scene.after(self, move: Move, list: WordList) -> Scene? {
+  var next = copy self
+  next.play(move, list) catch _ { return none }
+  next
 }
 
 fn Scene.has_proofreader_on(self, spot: Spot) -> Bool {
