@@ -31,7 +31,7 @@ pub data Level { start: Scene, solution: List<Move>, hints: Map<Spot, u8> = Map(
 pub data Unbuildable {}
 
 pub fn build(street: Street, list: WordList, seed: Int) -> Level {
-  claim if succeeds { is_won_by(result.start, result.solution, list) }
+  claim if succeeds { plan.wins(result.start, result.solution, list) }
 
   var rng = random.stream(seed, Int(street))
   for _ in 0..tries_per_street {
@@ -44,7 +44,11 @@ pub fn build(street: Street, list: WordList, seed: Int) -> Level {
 }
 
 fn is_won_by(start: Scene, moves: [Move], list: WordList) -> Bool {
-  plan.unnoticed_after(start, moves, list) is some(end) and end.outcome is :escaped
+  claim result == plan.wins(start, moves, list)
+
+  start.outcome is :at_large
+    and plan.unnoticed_after(start, moves, list) is some(end)
+    and end.outcome is :escaped
 }
 
 fn try_to_build(street: Street, list: WordList, edit rng: Rng) -> Level? {

@@ -1,3 +1,5 @@
+import ./drawings { drawn, few_words }
+
 fn level_of(street: Street, list: WordList, seed: Int) -> Level {
   build(street, list, seed) catch _ { panic("{street.title} wasn't built from seed {seed}") }
 }
@@ -38,4 +40,11 @@ test "a small list, or one that lacks some vowels, builds every street" {
     level = level_of(street, list, 5)
     expect is_won_by(level.start, level.solution, list)
   }
+}
+
+test "a street isn't won by stopping short, or by an escape after raising suspicion" {
+  street = drawn([".$...", "C@T.<"], freed: [:o])
+  expect is_won_by(street, [:wait, :wait, :step(:up)], few_words())
+  expect not is_won_by(street, [:wait, :wait], few_words())
+  expect not is_won_by(street, [:wait, :wait, :wear(:o), :step(:up)], few_words())
 }

@@ -1,5 +1,6 @@
 // A whole game: the six streets in order, taking moves back, and the final tally.
 import ./city { Level, Street }
+import ./plan
 import ./scene { Move, Refusal, Scene }
 import ./words { WordList }
 
@@ -19,9 +20,19 @@ pub type Game {
   // Taking a move back replays the others, which keeps a long street cheap to remember.
   moves: List<Move> = [],
 }
+  // The streets and the words stay as they were when each street was checked.
+  claim every method {
+    identical(@levels, old @levels) and identical(@list, old @list)
+  }
 
 // All the streets are built now, so that a word list can't let the player down halfway through.
 pub fn Game.new(take list: WordList, seed: Int) -> Game {
+  claim if succeeds {
+    every level in result.levels { plan.wins(level.start, level.solution, result.list) }
+  }
+
+  claim if succeeds { identical(result.scene, result.level().start) }
+
   levels = Street.all.map(street => city.build(street, list, seed))
   Game.of_levels(levels, list, seed)
 }
@@ -62,7 +73,13 @@ pub fn Game.play(edit self, move: Move) {
 
 pub fn Game.take_back(edit self) { @rewind_to(max(@moves.size - 1, 0)) }
 
-pub fn Game.restart_street(edit self) { @rewind_to(0) }
+pub fn Game.restart_street(edit self) {
+  // However she has spoiled a street, she can get back to the one that can be won.
+  claim @street == old @street
+  claim if old @scene.outcome != :escaped { identical(@scene, @level().start) }
+
+  @rewind_to(0)
+}
 
 // A street that she has finished is already in the tally, so it stays finished.
 fn Game.rewind_to(edit self, turn: Int) {
@@ -72,6 +89,12 @@ fn Game.rewind_to(edit self, turn: Int) {
 }
 
 pub fn Game.enter_next_street(edit self) {
+  claim if old @scene.outcome == :escaped and old @street != :margin {
+    Int(@street) == Int(old @street) + 1 and identical(@scene, @level().start)
+  } else {
+    identical(self, old self)
+  }
+
   if @scene.outcome is not :escaped { return }
   @street = @next_street() else return
   @moves.clear()

@@ -100,10 +100,40 @@ fn cross(start: Scene, leg: Leg, list: WordList) -> Plan? {
   none
 }
 
+// Returns the scene after all of the moves, or none if one of them is refused.
+spec fn played(start: Scene, moves: [Move], list: WordList) -> Scene? {
+  last = moves.last() else return start
+  (try played(start, moves[..moves.size - 1], list)).after(last, list)
+}
+
+// Says whether each move is accepted, and leaves her uncaught with nobody suspicious.
+spec fn goes_unnoticed(start: Scene, moves: [Move], list: WordList) -> Bool {
+  every turn in 1..=moves.size {
+    played(start, moves[..turn], list) is some(scene)
+      and scene.outcome != :caught
+      and every reader in scene.proofreaders { reader.suspicions == 0 }
+  }
+}
+
+// Says whether the moves take her through the gate, unnoticed all the way.
+pub spec fn wins(start: Scene, moves: [Move], list: WordList) -> Bool {
+  start.outcome == :at_large
+    and goes_unnoticed(start, moves, list)
+    and played(start, moves, list) is some(end)
+    and end.outcome == :escaped
+}
+
 // Returns none if a move is refused, or she's caught or suspected.
 pub fn unnoticed_after(start: Scene, moves: [Move], list: WordList) -> Scene? {
+  claim (result is not none) == goes_unnoticed(start, moves, list)
+  claim if result is not none { identical(result, played(start, moves, list)) }
+
   var current = copy start
-  for move in moves {
+  for turn, move in moves {
+    invariant played(start, moves[..turn], list) is some(so_far) and identical(so_far, current)
+    invariant goes_unnoticed(start, moves[..turn], list)
+
+    prove identical(played(start, moves[..turn + 1], list), current.after(move, list))
     current.play(move, list) catch _ { return none }
     if current.outcome is :caught or current.suspicions() > 0 { return none }
   }

@@ -62,7 +62,11 @@ pub fn Scene.is_watched(self, spot: Spot) -> Bool {
   @proofreaders.any(reader => reader.sees(@board, spot))
 }
 
-pub fn Scene.suspicions(self) -> Int { @proofreaders.sum(reader => reader.suspicions) }
+pub fn Scene.suspicions(self) -> Int {
+  claim (result > 0) == any reader in @proofreaders { reader.suspicions > 0 }
+
+  @proofreaders.sum(reader => reader.suspicions)
+}
 
 // Says which moves are fair. It's written from the rules, and shares no code with `play`.
 pub spec fn Scene.allows(self, move: Move) -> Bool {
