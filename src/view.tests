@@ -1,7 +1,7 @@
 // A Session runs the view with no terminal.
 import ./city { Level, Street }
 import ./drawings { drawn }
-import ./grid { Direction, Spot }
+import ./grid { Spot }
 import ./words { WordList }
 
 // Plays a game whose streets are all this drawing, and returns the text on the screen.
@@ -97,58 +97,11 @@ test "every page can be drawn on a screen of any size" (columns: u8, rows: u8) {
   _ = screen_after(["@$"], each("", "?", "q", "l\r".repeat(6)), (Int(columns), Int(rows)))
 }
 
-// Returns what the screen draws for one cell, on a terminal of 80 by 24.
-fn cell_on(frame: tui.Frame, spot: Spot) -> Text {
-  row = frame.text().lines()[spot.y + 1].pad_end(80).char_list()
-  row[2 + 3 * spot.x..5 + 3 * spot.x].map(char => "{char}").join("")
-}
-
-fn frame_after(edit app: App, keys: Str) -> tui.Frame {
-  var session = ui.Session.new((80, 24))
-  session.send_keys(keys)
-  session.render((edit provider) => with ui.View = edit provider { show(edit app) })
-}
-
-// Presses each direction's key in a copy of the game, and compares what happens with its mark.
-fn expect_true_marks(take app: App) {
-  frame = frame_after(edit app, "")
-  before = app.game.scene
-  for (key, direction) in [("h", Direction.left), ("l", :right), ("k", :up), ("j", :down)] {
-    var tried = copy app
-    _ = frame_after(edit tried, key)
-    after = tried.game.scene
-    cell = cell_on(frame, before.spot.toward(direction))
-    if after.turns == before.turns {
-      expect not cell.contains("+") and not cell.contains("*")
-    } else if after.outcome is :caught {
-      expect cell.contains("x")
-    } else if after.suspicions() > before.suspicions() {
-      expect cell.contains("?")
-    } else {
-      expect cell.contains(if after.word(app.game.list) is none { "+" } else { "*" })
-    }
-  }
-}
-
-test "wherever she strays on a real street, each mark says what its key then does" (
-  seed: u8,
-  street: Street,
-  progress: u8,
-  strays: [Move; 8],
-) {
-  set_time_limit(120s)
-  list = WordList.built_in()
-  level = city.build(street, list, seed)
-  var game = Game.of_levels(Street.all.map(_ => level), list, seed)
-  for move in level.solution[..level.solution.size * progress / 256] { game.play(move) }
-  for move in strays {
-    expect_true_marks(App { game, page: :street })
-    game.play(move)
-    if game.scene.outcome is :caught { game.take_back() }
-  }
-}
-
 test "a step into a word that has changed is marked as suspicious" {
   rows = ["@O#......", "C.T.----<"]
   expect screen_after(rows, "lj     ko    ").contains(" C  ?  T ")
+}
+
+test "a hint doesn't cover a mark" {
+  expect screen_after(["...C.T", "....@."], "p").contains(" C  *  T ")
 }

@@ -1,0 +1,181 @@
+// Reads whole screens as a player would, and compares them with what the keys then do.
+import random { Rng }
+import extra/term_ui as ui
+import extra/tui { Frame }
+import ./city { Level, Street }
+import ./drawings { drawn }
+import ./game { Game }
+import ./grid { Spot }
+import ./scene { Move, Scene }
+import ./view { App }
+import ./words { WordList }
+
+// `label` names the move on the rows below the map.
+data Choice { key: Text, label: Text, move: Move }
+
+const steps_and_wait: List<Choice> = [
+  Choice { key: "h", label: "←", move: :step(:left) },
+  Choice { key: "k", label: "↑", move: :step(:up) },
+  Choice { key: "j", label: "↓", move: :step(:down) },
+  Choice { key: "l", label: "→", move: :step(:right) },
+  Choice { key: " ", label: "wait", move: :wait },
+]
+
+const disguises: List<Choice> = [
+  Choice { key: "a", label: "A", move: :wear(:a) },
+  Choice { key: "e", label: "E", move: :wear(:e) },
+  Choice { key: "i", label: "I", move: :wear(:i) },
+  Choice { key: "o", label: "O", move: :wear(:o) },
+  Choice { key: "u", label: "U", move: :wear(:u) },
+]
+
+fn game_on(level: Level, take list: WordList) -> Game {
+  Game.of_levels(Street.all.map(_ => level), list, 0)
+}
+
+fn render(edit app: App, keys: Str, size: (Int, Int)) -> Frame {
+  var session = ui.Session.new(size)
+  session.send_keys(keys)
+  session.render((edit provider) => with ui.View = edit provider { view.show(edit app) })
+}
+
+// What a key turned out to do, as the sign and the words that should have foretold it.
+data Truth { sign: Text, words: Text = "" }
+
+// Presses the key in a copy of the game. Returns none if that takes no turn.
+fn truth_of(game: Game, key: Str) -> Truth? {
+  var app = App { game, page: :street }
+  _ = render(edit app, key, (1, 1))
+  (before, after) = (game.scene, app.game.scene)
+  if after.turns == before.turns { return none }
+  if after.outcome is :caught { return Truth { sign: "x" } }
+  word = after.word(game.list) else return Truth { sign: "+" }
+  for i, reader in before.proofreaders {
+    if after.proofreaders[i].suspicions != reader.suspicions {
+      was = reader.memory.get(after.spot) else panic("he remembered nothing there")
+      return Truth { sign: "?", words: " {word.utf8_lossy()}, was {was.utf8_lossy()}" }
+    }
+  }
+
+  Truth { sign: "*", words: " {word.utf8_lossy()}" }
+}
+
+// Returns the three characters of each cell that's wholly on the screen. The map may have scrolled,
+// so it goes by where she's drawn.
+fn cells_on(frame: Frame, scene: Scene) -> Map<Spot, Text> {
+  rows = frame.text()
+    .split('\n')
+    .list()[1..frame.rows - 4]
+    .map(row => row.pad_end(frame.columns).char_list())
+  her_row = rows.find_where(row => row.has('(')) else panic("she isn't on the screen")
+  her_column = rows[her_row].find('(') else panic("she's on this row")
+  var cells = Map<Spot, Text>()
+  for y, row in rows {
+    for x in her_column % 3..frame.columns - 2 by 3 {
+      spot = Spot { x: scene.spot.x + (x - her_column) / 3, y: scene.spot.y + y - her_row }
+      cells[spot] = "{row[x]}{row[x + 1]}{row[x + 2]}"
+    }
+  }
+
+  cells
+}
+
+fn marked_cell(scene: Scene, spot: Spot, sign: Str) -> Text {
+  match scene.board.at(spot) {
+    :pavement => " {sign} "
+    :loose(letter) => "{sign}{Char(letter)}{sign}"
+    :cage(vowel) => "{sign}{vowel.text()}{sign}"
+    :gate => "{sign}{sign}{sign}"
+    :wall | :fixed(_) => panic("she stepped into something solid")
+  }
+}
+
+// Expects a true mark for each move that can be made, and no other mark anywhere. Returns the
+// moves and their signs.
+fn expect_true_marks(game: Game, size: (Int, Int) = (80, 24)) -> List<(Move, Text)> {
+  var app = App { game, page: :street }, met = List<(Move, Text)>()
+  frame = render(edit app, "", size)
+  scene = game.scene
+  var unmarked = cells_on(frame, scene)
+  for (row, choices) in [(frame.rows - 3, steps_and_wait), (frame.rows - 2, disguises)] {
+    var expected = List<Text>()
+    for choice in choices {
+      truth = truth_of(game, choice.key) else continue
+      met.push((choice.move, truth.sign))
+      expected.push("{choice.label} {truth.sign}{truth.words}")
+      :step(direction) = choice.move else continue
+      spot = scene.spot.toward(direction)
+      expect unmarked.swap_remove(spot) == some(marked_cell(scene, spot, truth.sign))
+    }
+
+    expect frame.text().lines()[row].words().list().join(" ") == expected.join(" ")
+  }
+
+  // A proofreader who stares is drawn between question marks, which aren't a mark.
+  for reader in scene.proofreaders {
+    if reader.staring > 0 and unmarked.swap_remove(reader.spot) is some(cell) {
+      expect cell == "?¶?"
+    }
+  }
+
+  for _, cell in unmarked { expect not "+*?x".bytes.any(sign => cell.has(sign)) }
+  met
+}
+
+test "wherever she strays on a real street, each mark says what its key then does" (
+  seed: u8,
+  street: Street,
+  progress: u8,
+  strays: [Move; 8],
+) {
+  set_time_limit(120s)
+  list = WordList.built_in()
+  level = city.build(street, list, seed)
+  var game = game_on(level, list)
+  for move in level.solution[..level.solution.size * progress / 256] { game.play(move) }
+  for move in strays {
+    _ = expect_true_marks(game)
+    game.play(move)
+    if game.scene.outcome is :caught { game.take_back() }
+  }
+}
+
+// Strays on a real street seldom meet a cage, a gate or suspicion. This crowds them all together.
+fn crowded_game(edit rng: Rng) -> Game {
+  symbols = "..........TTTSSts#E$><^v"
+  rows = List.filled_by(5, y => {
+    List
+      .filled_by(5, x => if (x, y) == (2, 2) {
+        "@"
+      } else {
+        "{Char(symbols[rng.below(symbols.size)])}"
+      })
+      .join("")
+  })
+
+  start = drawn(rows.map(row => row[..]), freed: [:i])
+  game_on(Level { start, solution: [] }, WordList.parse("at it as is ta ti sat sit set tat tit"))
+}
+
+test "in a crowded corner, every kind of move shows every kind of mark, and each is true" {
+  set_time_limit(120s)
+  var rng = random.new(1), kinds = Set<Text>()
+  for _ in 0..30 {
+    var game = crowded_game(edit rng)
+    for _ in 0..8 {
+      met = expect_true_marks(game)
+      for (move, sign) in met {
+        kinds.add(match move {
+          :step(_) => "step {sign}"
+          :wear(_) => "wear {sign}"
+          :wait => "wait {sign}"
+        })
+      }
+
+      if rng.choice(met) is some((move, _)) { game.play(move) } else { game.take_back() }
+    }
+  }
+
+  expect kinds.keys().sorted()
+    == ["step", "wait", "wear"].flat_map(kind => ["*", "+", "?", "x"].map(sign => "{kind} {sign}"))
+}
