@@ -35,5 +35,7 @@
 - Taking a move back also takes back the turn and any suspicion, but a capture stays in the final
   tally. A finished street can't be reopened.
 - A street that she could cross in 200 turns without hiding isn't used.
+- A row of marks below the map leaves out its words if it wouldn't fit. Rule 4 needs a terminal of at
+  least 38 by 8.
 - Nothing is saved, so quitting asks first.
 - A word list that can't be read or used ends the program with exit code 2.

@@ -98,17 +98,20 @@ fn expect_true_marks(game: Game, size: (Int, Int) = (80, 24)) -> List<(Move, Tex
   scene = game.scene
   var unmarked = cells_on(frame, scene)
   for (row, choices) in [(frame.rows - 3, steps_and_wait), (frame.rows - 2, disguises)] {
-    var expected = List<Text>()
+    var full = List<Text>(), brief = List<Text>()
     for choice in choices {
       truth = truth_of(game, choice.key) else continue
       met.push((choice.move, truth.sign))
-      expected.push("{choice.label} {truth.sign}{truth.words}")
+      full.push("{choice.label} {truth.sign}{truth.words}")
+      brief.push("{choice.label} {truth.sign}")
       :step(direction) = choice.move else continue
       spot = scene.spot.toward(direction)
       expect unmarked.swap_remove(spot) == some(marked_cell(scene, spot, truth.sign))
     }
 
-    expect frame.text().lines()[row].words().list().join(" ") == expected.join(" ")
+    // Each mark has four more spaces around it and inside it.
+    expected = if full.sum(mark => mark.char_count() + 4) <= frame.columns { full } else { brief }
+    expect frame.text().split('\n').list()[row].words().list().join(" ") == expected.join(" ")
   }
 
   // A proofreader who stares is drawn between question marks, which aren't a mark.
@@ -178,4 +181,40 @@ test "in a crowded corner, every kind of move shows every kind of mark, and each
 
   expect kinds.keys().sorted()
     == ["step", "wait", "wear"].flat_map(kind => ["*", "+", "?", "x"].map(sign => "{kind} {sign}"))
+}
+
+// She's in B_LLS with every vowel free, and he has just read BALLS.
+fn four_suspicious_disguises() -> Game {
+  start = drawn(["......", "B@LLS<", "......"], freed: [:e, :i, :o, :u])
+  var game = game_on(Level { start, solution: [] }, WordList.parse("balls bells bills bolls bulls"))
+  game.play(:wait)
+  game.play(:wait)
+  game
+}
+
+test "a row of marks that's too long for the screen leaves out its words, and none of its marks" {
+  var app = App { game: four_suspicious_disguises(), page: :street }
+  expect render(edit app, "", (80, 24)).text().lines()[22].trim() == "E  ?   I  ?   O  ?   U  ?"
+  expect render(edit app, "", (96, 24)).text().lines()[22].ends_with("U  ? BULLS, was BALLS")
+}
+
+// This is the least that has room for her neighbors, and for a row of five marks without words.
+type Columns = Int where 38 <= it <= 120
+type Rows = Int where 8 <= it <= 30
+
+test "every mark is shown on a small screen, wherever the street has scrolled to" (
+  columns: Columns,
+  rows: Rows,
+  seed: u32,
+) {
+  var rng = random.new(seed)
+  _ = expect_true_marks(four_suspicious_disguises(), (columns, rows))
+  _ = expect_true_marks(crowded_game(edit rng), (columns, rows))
+
+  // She's anywhere on an open board, even at its edge.
+  var drawing = List.filled(grid.height, ".".repeat(grid.width))
+  x = rng.below(grid.width)
+  drawing[rng.below(grid.height)] = ".".repeat(x) + "@" + ".".repeat(grid.width - x - 1)
+  open = Level { start: drawn(drawing.map(row => row[..])), solution: [] }
+  _ = expect_true_marks(game_on(open, WordList.parse("cat")), (columns, rows))
 }

@@ -66,33 +66,45 @@ fn goal(game: Game) -> Text {
   "{vowel.text()} is free! Press {vowel.name} for that disguise, and reach the way OUT."
 }
 
-pub fn step_marks(current: Scene, list: WordList) -> List<Run> {
-  moves = [
-    ("←", Move.step(:left)),
+pub fn step_marks(current: Scene, list: WordList, columns: Int) -> List<Run> {
+  moves: List<(Text, Move)> = [
+    ("←", :step(:left)),
     ("↑", :step(:up)),
     ("↓", :step(:down)),
     ("→", :step(:right)),
     ("wait", :wait),
   ]
-  moves.flat_map(((name, move)) => labeled(name, marks.mark_for(current, move, list)))
+  row_of_marks(moves, current, list, columns)
 }
 
-pub fn disguise_marks(current: Scene, list: WordList) -> List<Run> {
-  Vowel.all.flat_map(vowel => labeled(vowel.text(), marks.mark_for(current, :wear(vowel), list)))
+pub fn disguise_marks(current: Scene, list: WordList, columns: Int) -> List<Run> {
+  row_of_marks(Vowel.all.map(vowel => (vowel.text(), Move.wear(vowel))), current, list, columns)
 }
 
-// Returns nothing for a move that can't be made.
-fn labeled(name: Str, mark: Mark?) -> List<Run> {
-  known = mark else return []
-  words = match known {
+// The words are left out if they would push a mark off the screen, or be cut into other words.
+fn row_of_marks(moves: [(Text, Move)], current: Scene, list: WordList, columns: Int) -> List<Run> {
+  var full = List<Run>(), brief = List<Run>()
+  for (name, move) in moves {
+    mark = marks.mark_for(current, move, list) else continue
+    full += labeled(name, mark, words_of(mark))
+    brief += labeled(name, mark, "")
+  }
+
+  if tui.row_width(full) <= columns { full } else { brief }
+}
+
+fn words_of(mark: Mark) -> Text {
+  match mark {
     :hidden(word) => " {word.utf8_lossy()}"
     :suspicious(word, before) => " {word.utf8_lossy()}, was {before.utf8_lossy()}"
     :unseen | :caught => ""
   }
+}
 
+fn labeled(name: Str, mark: Mark, words: Str) -> List<Run> {
   [
     Run { text: " {name} ", style: strong },
-    Run { text: " {street_view.symbol(known)}{words} ", style: street_view.mark_style(known) },
+    Run { text: " {street_view.symbol(mark)}{words} ", style: street_view.mark_style(mark) },
     Run { text: " " },
   ]
 }

@@ -49,8 +49,8 @@ fn street(app: App) {
   centered(status_view.heading(game))
   ui.canvas((edit frame) => street_view.draw(edit frame, game.scene, game.list, hints))
   centered([status_view.message(game)])
-  centered(status_view.step_marks(game.scene, game.list))
-  centered(status_view.disguise_marks(game.scene, game.list))
+  fitted(columns => status_view.step_marks(game.scene, game.list, columns))
+  fitted(columns => status_view.disguise_marks(game.scene, game.list, columns))
   centered([Run { text: key_line, style: Style { dim: true } }])
 }
 
@@ -80,8 +80,12 @@ fn card(lines: [List<Run>]) {
   })
 }
 
-fn centered(runs: [Run]) {
+fn centered(runs: [Run]) { fitted(_ => copy runs) }
+
+// Centers a row that depends on how many columns there are.
+fn fitted(row_for: fn(Int) -> List<Run>) {
   ui.canvas(height: :fixed(1), (edit frame) => {
+    runs = row_for(frame.columns)
     frame.put_row(max(frame.columns - tui.row_width(runs), 0) / 2, 0, runs)
   })
 }
