@@ -59,6 +59,8 @@ pub fn Scene.has_gap_at(self, spot: Spot, list: WordList) -> Bool {
 }
 
 pub fn Scene.is_watched(self, spot: Spot) -> Bool {
+  claim result == any reader in @proofreaders { reader.has_in_sight(@board, spot) }
+
   @proofreaders.any(reader => reader.sees(@board, spot))
 }
 

@@ -1,12 +1,13 @@
 // Reads whole screens as a player would, and compares them with what the keys then do.
 import random { Rng }
 import extra/term_ui as ui
-import extra/tui { Frame }
+import extra/tui { Color, Frame }
 import ./city { Level, Street }
 import ./drawings { drawn }
 import ./game { Game }
 import ./grid { Spot }
 import ./scene { Move, Scene }
+import ./street_view
 import ./view { App }
 import ./words { WordList }
 
@@ -125,7 +126,46 @@ fn expect_true_marks(game: Game, size: (Int, Int) = (80, 24)) -> List<(Move, Tex
   met
 }
 
-test "wherever she strays on a real street, each mark says what its key then does" (
+// Returns the background of each column of each row.
+fn backgrounds(frame: Frame) -> List<List<Color>> {
+  frame.runs()
+    .map(row => row.flat_map(run => List.filled(run.text.char_count(), run.style.background)))
+}
+
+// Expects light on each cell that a proofreader sees, and on no other. It leaves out the cells with
+// a color of their own: hers, his, a mark's, a cage's and the open gate's.
+fn expect_true_light(game: Game) {
+  scene = game.scene
+  var app = App { game, page: :street }
+  frame = render(edit app, "", (80, 24))
+  colors = backgrounds(frame)
+  for spot, cell in cells_on(frame, scene) {
+    has_own_color = cell == "OUT" or "(¶+*?x|".chars.any(sign => cell.contains("{sign}"))
+    if has_own_color or not spot.is_on_board() { continue }
+    is_seen = scene.is_watched(spot)
+    color = if is_seen { street_view.lamplight } else { street_view.night }
+    expect colors[spot.y + 1][2 + 3 * spot.x..5 + 3 * spot.x] == [color, color, color]
+
+    // Bare pavement shows it without color too.
+    expect cell != if is_seen { "   " } else { " · " }
+  }
+}
+
+test "the light stops at a corner, and she's caught just where it was" {
+  start = drawn([".>....", "###...", "###..@"])
+  var app = App {
+    game: game_on(Level { start, solution: [] }, WordList.parse("cat")),
+    page: :street,
+  }
+
+  rows = render(edit app, "", (80, 24)).text().lines()
+  expect rows[1].starts_with("      ¶> ·  ·  ·  · ▒")
+  expect rows[2].starts_with("  ▒▒▒▒▒▒▒▒▒    ·  x ▒")
+  expect rows[3].starts_with("  ▒▒▒▒▒▒▒▒▒    + (A)▒")
+  expect truth_of(app.game, "k")?.sign == "x" and truth_of(app.game, "h")?.sign == "+"
+}
+
+test "wherever she strays on a real street, the light is true, and each mark says what its key does" (
   seed: u8,
   street: Street,
   progress: u8,
@@ -138,6 +178,7 @@ test "wherever she strays on a real street, each mark says what its key then doe
   for move in level.solution[..level.solution.size * progress / 256] { game.play(move) }
   for move in strays {
     _ = expect_true_marks(game)
+    expect_true_light(game)
     game.play(move)
     if game.scene.outcome is :caught { game.take_back() }
   }
@@ -166,6 +207,7 @@ test "in a crowded corner, every kind of move shows every kind of mark, and each
   for _ in 0..30 {
     var game = crowded_game(edit rng)
     for _ in 0..8 {
+      expect_true_light(game)
       met = expect_true_marks(game)
       for (move, sign) in met {
         kinds.add(match move {

@@ -29,7 +29,7 @@ const beat_style = Style { color: :numbered(131) }
 
 // The street has its own background, so that it can be read on a light terminal too.
 pub const night = Color.numbered(234)
-const lamplight = Color.numbered(58)
+pub const lamplight = Color.numbered(58)
 const lamplight_style = Style { color: :numbered(143) }
 
 data Cell { text: Text, style: Style = Style {} }
