@@ -48,3 +48,17 @@ test "a street isn't won by stopping short, or by an escape after raising suspic
   expect not is_won_by(street, [:wait, :wait], few_words())
   expect not is_won_by(street, [:wait, :wait, :wear(:o), :step(:up)], few_words())
 }
+
+test "any seed builds a street with its cage, and with a start that nobody's rounds look at" (
+  seed: Int,
+  street: Street,
+) {
+  set_time_limit(120s)
+  list = WordList.built_in()
+  var current = level_of(street, list, seed).start
+  expect current.board.captive() == street.captive and current.worn == :a
+  for _ in 0..2 * longest_beat + 2 {
+    expect not current.is_watched(current.spot)
+    current.play(:wait, list)
+  }
+}
