@@ -2,9 +2,11 @@
 import ./grid { Board, Direction, Spot }
 import ./words { Vowel, Word, WordList }
 
-// Returns the consonant that's `steps` away from `spot`, if there is one.
+// Returns the consonant that's `steps` away from `spot`, if there is one. It doesn't call
+// `Tile.letter`, so that a slip there can't change the claims along with the code.
 spec fn consonant(board: Board, spot: Spot, direction: Direction, steps: Int) -> u8? {
-  board.tile(spot.x + direction.dx * steps, spot.y + direction.dy * steps).letter()
+  tile = board.tile(spot.x + direction.dx * steps, spot.y + direction.dy * steps)
+  if tile is :fixed(letter) | :loose(letter) { letter } else { none }
 }
 
 // Says whether the board reads as `word`, with the vowel on `spot` as its letter at `index`, and

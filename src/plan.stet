@@ -130,6 +130,7 @@ pub fn unnoticed_after(start: Scene, moves: [Move], list: WordList) -> Scene? {
 
   var current = copy start
   for turn, move in moves {
+    // Playing one scene in place gives what `after` gives, copy by copy.
     invariant played(start, moves[..turn], list) is some(so_far) and identical(so_far, current)
     invariant goes_unnoticed(start, moves[..turn], list)
 
