@@ -52,20 +52,42 @@ The cells next to you are marked `+` if you'd be unseen there, `*` if you'd be h
 be hidden but raise suspicion, and `x` if you'd be caught.
 
 ## What's proved
-- You're hidden exactly when the entire run of letters through you, across or down, is in the list.
-- A move that doesn't take you through the gate gets you caught exactly when a proofreader sees you
-  and you aren't hidden. Which cells he sees is only tested.
-- Until the street ends, a proofreader grows suspicious exactly when he sees you in a word that
-  differs from the one that he last saw on that cell. He remembers only what he has seen, and
-  forgets nothing.
-- A move never loses or makes a consonant. Only a loose one moves, by one cell, when you push it.
-- On a street, you can only wear A or a vowel that's free, you free one only by reaching its cage,
-  and you can't leave while one is caged. Carrying them to the next street is only tested.
+These hold for every call that returns. That the game never crashes isn't proved.
 
-Each street is **checked as it's built**, by playing a way through it on which nobody grows
-suspicious. That streets can be built at all is only tested, and if a word list won't allow it, the
-game says so before it starts.
+- **Hiding.** You're hidden exactly when the entire run of letters through you, across or down, is
+  in the list. With a word each way, a proofreader reads the one across.
+- **Sight.** He sees exactly the cells ahead of him or level with him, less than four and a half
+  cells away, with no wall on the line to them. Each suspicion adds a cell, and while he stares he
+  sees behind him too. He never sees through a straight wall that runs right across the way.
+- **Capture.** A move that doesn't take you through the gate gets you caught exactly when it ends
+  outside a word, on a cell that a proofreader could see before you moved.
+- **Suspicion.** Until the street ends, a proofreader grows suspicious exactly when he sees you in a
+  word that differs from the one that he last saw on that cell. He remembers only what he has seen,
+  and forgets nothing.
+- **Moves.** Every fair step, push, disguise and wait is accepted, and no other. It takes one turn,
+  and leaves you on the cell and in the disguise that you asked for. A refused move changes nothing.
+- **Letters.** A push moves one loose consonant by one cell onto empty pavement, and a cage that you
+  reach is opened. Nothing else on the board ever changes, so no consonant is lost or made.
+- **Vowels.** On a street, you can only wear A or a vowel that's free, you free one only by reaching
+  its cage, and the gate is locked exactly while one is caged. Carrying them to the next street is
+  only tested.
+- **Marks.** Each step, wait and disguise has a mark exactly when it can be made, and the mark says
+  what that move does in the game, down to the word and the one that he remembers. The open gate
+  counts as safe even in his light. Drawing the marks is only tested.
 
-The marks come from trying each move by the real rules, and are **tested** against what the keys
-then do. Also only tested: patrols, what suspicion does to a proofreader, reading a word list, undo,
-the tally and the screen.
+## What's checked as it runs
+Each street is checked as it's built, by playing a way through it. It's proved that this check
+passes exactly when every move is accepted, you're never caught, nobody grows suspicious and you
+escape. It's also proved that each street begins, and restarts, just as it was when it was checked.
+
+That streets can be built at all is only tested. If a word list won't allow it, the game says so
+before it starts.
+
+## What's only tested
+- **The marks on the screen.** On real streets, in crowded made-up ones and on terminals down to 38
+  by 8, every mark on the map and below it is compared with what its key then does, and no other
+  cell may have one.
+- **The light on the screen** is compared with what the proofreaders see, cell by cell. It doesn't
+  show on a cell with a color of its own, such as a cage or the open gate.
+- Patrols, when and for how long a proofreader stares, that each street has its cage and a safe
+  start, reading a word list, why a move was refused, undo, the tally and the rest of the screen.
