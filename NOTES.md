@@ -35,7 +35,7 @@
 - Taking a move back also takes back the turn and any suspicion, but a capture stays in the final
   tally. A finished street can't be reopened.
 - A street that she could cross in 200 turns without hiding isn't used.
-- A row of marks below the map leaves out its words if it wouldn't fit. Rule 4 needs a terminal of at
-  least 38 by 8.
+- A row of marks below the map leaves out its words if it wouldn't fit. Five marks without words
+  take 38 columns, and the map needs a terminal of 8 rows to show the cells above and below her.
 - Nothing is saved, so quitting asks first.
 - A word list that can't be read or used ends the program with exit code 2.
