@@ -4,6 +4,11 @@ test "words are read in either case, once each, whatever whitespace is between t
   expect parsed("cat\r\nDog\tCAT  day\n\n") == ["CAT", "DOG", "DAY"]
 }
 
+test "a no-break space, or any other of Unicode's, separates words too" {
+  space = each("\u{a0}", "\u{b}", "\u{85}", "\u{2009}", "\u{2028}", "\u{3000}")
+  expect parsed("cat{space}hat pan{space}") == ["CAT", "HAT", "PAN"]
+}
+
 test "a byte-order mark doesn't spoil the first word" {
   expect parsed(concat([byte_order_mark, "cat dog"])) == ["CAT", "DOG"]
 }
