@@ -1,4 +1,5 @@
 // The vowels, and the list of words that a vowel can hide in.
+import unicode
 
 pub table Vowel | letter: u8 {
   a             | 'A'
@@ -29,8 +30,9 @@ pub fn WordList.built_in() -> WordList { WordList.parse(built_in_text) }
 // are left out, so that a whole dictionary can be given.
 pub fn WordList.parse(text: [u8]) -> WordList {
   var all = Set<Word>()
-  for entry in (text.strip_prefix(byte_order_mark) else text).words() {
-    word = entry.upper_ascii()
+  decoded = (text.strip_prefix(byte_order_mark) else text).utf8_lossy()
+  for entry in unicode.words(decoded) {
+    word = entry.bytes.upper_ascii()
     if is_playable(word) { all.add(word) }
   }
 
