@@ -30,6 +30,11 @@ test "a seed always builds the same street, and another seed builds another" {
   expect level_of(:errata, list, 1).start.board != level_of(:errata, list, 2).start.board
 }
 
+test "swapping two words of a list doesn't change the street" {
+  first = level_of(:preface, WordList.parse("cat hat"), 1)
+  expect first == level_of(:preface, WordList.parse("hat cat"), 1)
+}
+
 test "a street can't be built with nowhere to hide" {
   expect build(:preface, WordList.parse("dog"), 1) fails Unbuildable {}
 }
