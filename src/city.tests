@@ -35,6 +35,19 @@ test "swapping two words of a list doesn't change the street" {
   expect first == level_of(:preface, WordList.parse("hat cat"), 1)
 }
 
+test "a street depends on which words there are, and not on their order, case or repeats" (
+  seed: u32,
+  street: Street,
+) {
+  set_time_limit(120s)
+  text = "cat hat at stamp bed pen shelf pin fig dog cot clock sun bug"
+  var entries = text.words().map(word => "{word}"), rng = random.new(seed)
+  for _ in 0..3 { entries.push(entries[rng.below(entries.size)].upper_ascii()) }
+  rng.shuffle(edit entries)
+  rewritten = WordList.parse(entries.join("\n"))
+  expect level_of(street, rewritten, seed) == level_of(street, WordList.parse(text), seed)
+}
+
 test "a street can't be built with nowhere to hide" {
   expect build(:preface, WordList.parse("dog"), 1) fails Unbuildable {}
 }
