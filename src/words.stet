@@ -36,7 +36,10 @@ pub fn WordList.parse(text: [u8]) -> WordList {
     if is_playable(word) { all.add(word) }
   }
 
-  by_vowel = Vowel.all.map(vowel => all.keys().filter(word => word.has(vowel.letter)))
+  // A street picks its words by position, which mustn't depend on the order that they were given
+  // in.
+  in_order = all.keys().sorted_by(word => (word.size, word[..]))
+  by_vowel = Vowel.all.map(vowel => in_order.filter(word => word.has(vowel.letter)))
   WordList { all, by_vowel }
 }
 
