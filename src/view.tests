@@ -8,7 +8,7 @@ import ./words { WordList }
 fn screen_after(rows: [Str], keys: Str, size: (Int, Int) = (80, 24)) -> Text {
   hints = Map.of_pairs([(Spot { x: 4, y: 0 }, u8('O'))])
   levels = Street.all.map(_ => Level { start: drawn(rows), solution: [], hints })
-  game = Game.of_levels(levels, WordList.parse("cat cot dog"), 0)
+  game = Game.of_levels(levels, WordList.parse("cat cot dog"), 123456)
   var app = App { game, page: :street }, session = ui.Session.new(size)
   session.send_keys(keys)
   frame = session.render((edit provider) => with ui.View = edit provider { show(edit app) })
@@ -59,6 +59,10 @@ test "p pencils in the hints, and rubs them out again" {
 
 test "a small screen scrolls to follow her" {
   expect screen_after(["@" + ".".repeat(23)], "l".repeat(23), (20, 8)).contains(" + (A)▒▒▒")
+}
+
+test "a narrow screen shows the whole seed" {
+  expect screen_after(["@..."], "", (each(38, 49, 51), 8)).lines()[0].ends_with("seed 123456")
 }
 
 test "z takes a move back, and r restarts the street" {
