@@ -65,6 +65,24 @@ test "a narrow screen shows the whole seed" {
   expect screen_after(["@..."], "", (each(38, 49, 51), 8)).lines()[0].ends_with("seed 123456")
 }
 
+test "no word or number is cut short without an ellipsis" {
+  // These show the street after 12 turns, in a word and at the gate, the help, and the ending.
+  (keys, has_map) = each(
+    (" ".repeat(12), true),
+    ("j", true),
+    ("l", true),
+    ("?", false),
+    ("  l\r".repeat(5) + "l", false),
+  )
+
+  rows = [".@$", "C.T"]
+  whole = screen_after(rows, keys)
+  for row, line in screen_after(rows, keys, (each(1..80), 24)).lines() {
+    if has_map and 1 <= row <= grid.height { continue }
+    for word in line.words() { expect whole.words().has(word) or word.ends_with("…") }
+  }
+}
+
 test "z takes a move back, and r restarts the street" {
   expect screen_after(["@..."], each("llz", "ll\x7f")).contains("turn 1")
   expect screen_after(["@..."], "llr").contains("turn 0")
