@@ -13,12 +13,14 @@ const good = Style { color: :green, bold: true }
 const wary = Style { color: :yellow, bold: true }
 const bad = Style { color: :red, bold: true }
 
-pub fn heading(game: Game) -> List<Run> {
-  [
-    Run { text: game.street.title, style: strong },
-    Run { text: "   street {Int(game.street) + 1} of {Street.all.size}   turn {game.scene.turns}" },
+// The street's title is left out if it would push the seed off the screen.
+pub fn heading(game: Game, columns: Int) -> List<Run> {
+  brief: List<Run> = [
+    Run { text: "street {Int(game.street) + 1} of {Street.all.size}   turn {game.scene.turns}" },
     Run { text: "   seed {game.seed}", style: faint },
   ]
+  full = [Run { text: "{game.street.title}   ", style: strong }] + brief
+  if tui.row_width(full) <= columns { full } else { brief }
 }
 
 // Says the most pressing thing about where she stands.

@@ -1,6 +1,6 @@
 // What the screen shows, and what each key does.
 import extra/term_ui as ui
-import extra/tui { Key, Run, Style }
+import extra/tui { Frame, Key, Run, Style }
 import ./cards
 import ./game { Game }
 import ./scene { Move }
@@ -46,7 +46,7 @@ pub fn show(edit app: App) {
 fn street(app: App) {
   game = app.game
   hints = if app.shows_hints { game.level().hints } else { Map() }
-  centered(status_view.heading(game))
+  fitted(columns => status_view.heading(game, columns))
   ui.canvas((edit frame) => street_view.draw(edit frame, game.scene, game.list, hints))
   centered([status_view.message(game)])
   fitted(columns => status_view.step_marks(game.scene, game.list, columns))
@@ -76,7 +76,7 @@ fn card(lines: [List<Run>]) {
     left = max(frame.columns - widest, 0) / 2
     top = max(frame.rows - lines.size, 0) / 2
     shown = lines[..lines.size - 1].first_items(max(frame.rows - 1, 0)) + lines.last_items(1)
-    for row, line in shown { frame.put_row(left, top + row, line) }
+    for row, line in shown { put_text(edit frame, left, top + row, line) }
   })
 }
 
@@ -86,8 +86,16 @@ fn centered(runs: [Run]) { fitted(_ => copy runs) }
 fn fitted(row_for: fn(Int) -> List<Run>) {
   ui.canvas(height: :fixed(1), (edit frame) => {
     runs = row_for(frame.columns)
-    frame.put_row(max(frame.columns - tui.row_width(runs), 0) / 2, 0, runs)
+    put_text(edit frame, max(frame.columns - tui.row_width(runs), 0) / 2, 0, runs)
   })
+}
+
+// A row that's cut off ends in an ellipsis, so that part of a number can't pass for all of it.
+fn put_text(edit frame: Frame, column: Int, row: Int, runs: [Run]) {
+  frame.put_row(column, row, runs)
+  if column + tui.row_width(runs) > frame.columns {
+    frame.put(frame.columns - 1, row, "…", Style {})
+  }
 }
 
 table move_for(key: Key) -> Move? {
