@@ -225,6 +225,13 @@ test "in a crowded corner, every kind of move shows every kind of mark, and each
     == ["step", "wait", "wear"].flat_map(kind => ["*", "+", "?", "x"].map(sign => "{kind} {sign}"))
 }
 
+test "the hint for an X doesn't look like the mark for being caught" {
+  hints = Map.of_pairs([(Spot { x: 4, y: 0 }, u8('X'))])
+  game = game_on(Level { start: drawn(["@.B..."]), solution: [], hints }, WordList.parse("box"))
+  var app = App { game, page: :street }
+  expect render(edit app, "p", (80, 24)).text().lines()[1].starts_with("  (A) +  B    :X:   ▒")
+}
+
 // She's in B_LLS with every vowel free, and he has just read BALLS.
 fn four_suspicious_disguises() -> Game {
   start = drawn(["......", "B@LLS<", "......"], freed: [:e, :i, :o, :u])
