@@ -93,8 +93,12 @@ fn marked_cell(scene: Scene, spot: Spot, sign: Str) -> Text {
 
 // Expects a true mark for each move that can be made, and no other mark anywhere. Returns the
 // moves and their signs.
-fn expect_true_marks(game: Game, size: (Int, Int) = (80, 24)) -> List<(Move, Text)> {
-  var app = App { game, page: :street }, met = List<(Move, Text)>()
+fn expect_true_marks(
+  game: Game,
+  size: (Int, Int) = (80, 24),
+  shows_hints: Bool = false,
+) -> List<(Move, Text)> {
+  var app = App { game, page: :street, shows_hints }, met = List<(Move, Text)>()
   frame = render(edit app, "", size)
   scene = game.scene
   var unmarked = cells_on(frame, scene)
@@ -230,6 +234,18 @@ test "the hint for an X doesn't look like the mark for being caught" {
   game = game_on(Level { start: drawn(["@.B..."]), solution: [], hints }, WordList.parse("box"))
   var app = App { game, page: :street }
   expect render(edit app, "p", (80, 24)).text().lines()[1].starts_with("  (A) +  B    :X:   ▒")
+}
+
+test "no hint for any letter covers a mark, or passes for one" {
+  letter = u8(each(Int('A')..=Int('Z')))
+  var hints = Map<Spot, u8>(), rng = random.new(letter)
+  for y in 0..grid.height {
+    for x in 0..grid.width { hints[Spot { x, y }] = letter }
+  }
+
+  crowded = crowded_game(edit rng)
+  game = game_on(Level { start: crowded.scene, solution: [], hints }, crowded.list)
+  _ = expect_true_marks(game, shows_hints: true)
 }
 
 // She's in B_LLS with every vowel free, and he has just read BALLS.
