@@ -37,7 +37,7 @@ least one word has to have an A. The game's own words have three to five letters
 | space or `.` | wait a turn |
 | `a` `e` `i` `o` `u` | change disguise, which takes a turn |
 | `z` or Backspace, `r` | take a move back, restart the street |
-| `p` | pencil in the missing letters, as a hint |
+| `p` | pencil in hints: `o` to hide there as O, `:T:` to push a `[T]` there |
 | `?`, `q` | help, quit |
 
 You move, the proofreaders (`¶`) look, and then they walk. End a move in their light outside a word

@@ -98,7 +98,7 @@ fn cell_at(scene: Scene, spot: Spot, list: WordList, hint: u8?) -> Cell {
   is_lit = scene.is_watched(spot)
   var cell = ground(scene, spot, is_lit, list)
   if hint is some(letter) and scene.board.at(spot) is :pavement {
-    cell = Cell { text: " {Char(letter.lower_ascii())} ", style: hint_style }
+    cell = Cell { text: penciled(letter), style: hint_style }
   }
 
   if cell.style.background is :usual {
@@ -106,6 +106,11 @@ fn cell_at(scene: Scene, spot: Spot, list: WordList, hint: u8?) -> Cell {
   }
 
   cell
+}
+
+// A vowel is shown as its key. A consonant stays a capital, since a small x is a mark.
+fn penciled(letter: u8) -> Text {
+  if words.vowel_for(letter) is some(vowel) { " {vowel.name} " } else { ":{Char(letter)}:" }
 }
 
 table pilcrow(facing: Direction) -> Str {
