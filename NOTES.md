@@ -7,6 +7,18 @@
 - **Is a gap a word that he saw?** No. Seeing `C T` and later `CAT` doesn't make him suspicious, or
   no hiding place could be used twice. Seeing `CAT`, then the gap, then `COT` does.
 - **Does a user's list replace the game's, or add to it?** It replaces it.
+- **May she get by without hiding, by blocking a beat?** Yes. A letter that's pushed onto a beat
+  shortens it, which opens about one Errata Row in a hundred, such as that of seed 517. Forbidding
+  that push would close the way.
+- **Should `r` ask first, or be undone by `z`?** It does neither, though it's next to `e`. A slip
+  loses her moves on that street.
+- **Should the game say which entries of a list it left out?** It doesn't. From `cat, hat, pan` it
+  uses only PAN, and a file in UTF-16 is refused as having no word with an A.
+- **Should a seed that can't be built be swapped for another?** It isn't. A list with only long
+  words, of eight letters or so, is refused on a few starts in a hundred, and works on the others.
+- **Should the help scroll?** It doesn't, so a terminal under 21 rows loses some of the keys.
+- **Should the light show everywhere without color?** Under NO_COLOR it shows only on bare pavement,
+  and not on a beat, a gap or a hint. The marks beside her are still all there.
 
 ## Rules that must always hold
 1. I'm hidden exactly when the whole unbroken run of letters through me, across or down, is in the
@@ -34,8 +46,10 @@
 - She starts each street as A, and the vowels are freed in the order E, I, O, U.
 - Taking a move back also takes back the turn and any suspicion, but a capture stays in the final
   tally. A finished street can't be reopened.
-- A street that she could cross in 200 turns without hiding isn't used.
+- A street that she could cross in 200 turns without hiding or blocking a beat isn't used.
 - A row of marks below the map leaves out its words if it wouldn't fit. Five marks without words
   take 38 columns, and the map needs a terminal of 8 rows to show the cells above and below her.
+- The top row leaves out the street's title if it wouldn't fit. Any row of text that's still too
+  long ends in an ellipsis.
 - Nothing is saved, so quitting asks first.
 - A word list that can't be read or used ends the program with exit code 2.

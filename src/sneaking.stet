@@ -6,7 +6,8 @@ import ./scene { Scene }
 const turns_to_try = 200
 
 // Follows every cell that she could be on, turn by turn. To keep that cheap, it lets her walk
-// through loose letters and proofreaders, and skip the cage.
+// through loose letters and proofreaders, and skip the cage. It misses a way that only opens once
+// she has pushed a letter onto someone's beat.
 pub fn can_pass_unseen(start: Scene) -> Bool {
   var readers = copy start.proofreaders, reached = Set.of([start.spot])
   for _ in 0..turns_to_try {
