@@ -20,15 +20,16 @@ It's best on a terminal of at least 80 by 24. On a smaller one the street scroll
     tmp/main
     tmp/main --seed 11
 
-The seed is at the top of the screen, and builds the same city again from the same words. To hide
-in your own words in place of the game's:
+The seed is at the top of the screen, and builds the same city again from the same words, in any
+order. To hide in your own words in place of the game's:
 
     echo cat hat bed pin dog cot sun > mine.txt
     tmp/main --words mine.txt
 
-Any list with whitespace between its words will do, even a whole dictionary. The game uses those
-that have two or more of the letters A to Z, of which exactly one is a vowel. Y is a consonant. At
-least one word has to have an A. The game's own words have three to five letters.
+Any list in UTF-8 with whitespace between its words will do, even a whole dictionary. The game uses
+those that have two or more of the letters A to Z and nothing else, of which exactly one is a vowel.
+Y is a consonant. At least one word has to have an A. The game's own words have three to five
+letters.
 
 ## Playing
 | Key | |
@@ -52,7 +53,8 @@ The cells next to you are marked `+` if you'd be unseen there, `*` if you'd be h
 be hidden but raise suspicion, and `x` if you'd be caught.
 
 ## What's proved
-These hold for every call that returns. That the game never crashes isn't proved.
+These are rules of the game behind the screen. Which key makes which move is only tested, and that
+the game never crashes isn't proved.
 
 - **Hiding.** You're hidden exactly when the entire run of letters through you, across or down, is
   in the list. With a word each way, a proofreader reads the one across.
@@ -81,13 +83,14 @@ passes exactly when every move is accepted, you're never caught, nobody grows su
 escape. It's also proved that each street begins, and restarts, just as it was when it was checked.
 
 That streets can be built at all is only tested. If a word list won't allow it, the game says so
-before it starts.
+before it starts. With only long words, that can depend on the seed.
 
 ## What's only tested
 - **The marks on the screen.** On real streets, in crowded made-up ones and on terminals down to 38
   by 8, every mark on the map and below it is compared with what its key then does, and no other
-  cell may have one.
+  cell may have one, even with hints on.
 - **The light on the screen** is compared with what the proofreaders see, cell by cell. It doesn't
-  show on a cell with a color of its own, such as a cage or the open gate.
+  show on a cell with a color of its own, such as a cage or the open gate. Without color, it shows
+  only on bare pavement.
 - Patrols, when and for how long a proofreader stares, that each street has its cage and a safe
   start, reading a word list, why a move was refused, undo, the tally and the rest of the screen.
