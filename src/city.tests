@@ -1,3 +1,4 @@
+import crc
 import ./drawings { drawn, few_words }
 
 fn level_of(street: Street, list: WordList, seed: Int) -> Level {
@@ -79,4 +80,29 @@ test "any seed builds a street with its cage, and with a start that nobody's rou
     expect not current.is_watched(current.spot)
     current.play(:wait, list)
   }
+}
+
+// A checksum of the six streets: their cells, where she starts, and how each proofreader does.
+fn city_checksum(list: WordList, seed: Int) -> u32 {
+  var text = ""
+  for street in Street.all {
+    start = level_of(street, list, seed).start
+    for y in 0..grid.height {
+      for x in 0..grid.width { text.add("{start.board.at(Spot { x, y })}") }
+    }
+
+    text.add("{start.spot}")
+    for reader in start.proofreaders { text.add("{reader.beat}{reader.spot}{reader.facing}") }
+  }
+
+  crc.crc32(0, text)
+}
+
+// Players keep their seeds, so these checksums mustn't change.
+test "a seed and a list build the city that they always have" {
+  set_time_limit(120s)
+  expect city_checksum(WordList.built_in(), 11) == 2433287138
+  expect city_checksum(WordList.parse("cat hat pan"), 3) == 1464260523
+  expect city_checksum(WordList.parse("Dog boat cat;hat\u{a0}stamp don't"), -7) == 584853401
+  expect city_checksum(WordList.parse("scratchy strength"), 50) == 3285562370
 }
