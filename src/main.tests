@@ -2,6 +2,7 @@
 import sockets { FakeSignals }
 import system { FakeDisk, FakeEnv, FakeLog, FakeStdin, FakeStdout }
 import unix { FakeTerminal }
+import extra/tui
 
 with Env = FakeEnv.new(),
   Fs, Disk = FakeDisk.new(),
@@ -10,6 +11,17 @@ with Env = FakeEnv.new(),
   Stdin = FakeStdin { input: [], stays_open: true },
   Stdout, Console = FakeStdout.new(),
   Terminal = FakeTerminal.new()
+
+// Runs the program, and returns what its screen shows once the keys have been typed.
+fn screen_after(keys: Str) -> Text {
+  Stdout.out.clear()
+  Stdin.after(1s, keys)
+  Stdin.after(2s, "\x03")
+  expect main() == 130
+  var pane = tui.Pane.new(80, 24, 0)
+  _ = pane.push(Stdout.out.cut_bytes("\x1b[?1049l").0)  // This leaves the full screen.
+  pane.frame(0).text()
+}
 
 test "q and y quit, and the terminal is put back" {
   // If the q were lost, the program would rightly keep running.
@@ -68,4 +80,13 @@ test "a list that can't be read is reported" {
   run_as_written()
   Env.arguments = ["--words", "missing.txt"]
   expect main() == 2 and Log.lines.any(line => line.contains("can't read the word list"))
+}
+
+test "z takes back a restart, after the moves since it and before those that it undid" {
+  run_as_written()
+  Env.arguments = ["--seed", "11"]
+  (keys, turn) = each(("rr", 0), ("rrz", 5), ("rrzz", 4), ("rrzzrlz", 0), ("rrzzrlzz", 4))
+  screen = screen_after("\r....." + keys)
+  expect screen.contains("turn {turn} ") and screen == screen_after("\r" + ".".repeat(turn))
+  expect screen_after("\r.....rrzzrl").contains("turn 1 ")
 }

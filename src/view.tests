@@ -127,3 +127,15 @@ test "a step into a word that has changed is marked as suspicious" {
 test "a hint doesn't cover a mark" {
   expect screen_after(["...C.T", "....@."], "p").contains(" C  *  T ")
 }
+
+test "z brings back a capture that r undid, and it isn't counted again" {
+  rows = ["$@...<"]
+  expect screen_after(rows, "lrz") == screen_after(rows, "l")
+  expect screen_after(rows, "lrz").contains("Caught and deleted!")
+  expect screen_after(rows, "lrzz") == screen_after(rows, "")
+  expect screen_after(rows, "lrzz" + "h\r".repeat(5) + "h").contains("caught 1 time,")
+}
+
+test "z does nothing on a new street, even if she restarted the last one" {
+  expect screen_after(["@.$"], "lrll\rz") == screen_after(["@.$"], "ll\r")
+}
