@@ -1,3 +1,7 @@
+import random
+import ./drawings { drawn, few_words }
+import ./grid { Direction }
+
 fn new_game() -> Game {
   Game.new(WordList.built_in(), 1) catch _ { panic("it wasn't built") }
 }
@@ -65,5 +69,46 @@ test "taking back each move restores the street as it was" (moves: List<Move>) {
   while game.scene.outcome is not :escaped and past.pop() is some(before) {
     game.take_back()
     expect game.scene == before
+  }
+}
+
+// A push, a cage, suspicion, capture and the gate are all within a few moves of her.
+fn crowded_game() -> Game {
+  start = drawn(["$Os..", "C@T.<", "....."])
+  Game.of_levels(Street.all.map(_ => Level { start, solution: [] }), few_words(), 0)
+}
+
+test "whatever she does, taking back goes through every scene that she has had on this street" (
+  seed: u32,
+) {
+  moves: List<Move> = [:wait, :wear(:a), :wear(:o)] + Direction.all.map(way => Move.step(way))
+  var game = crowded_game(), past = List<Scene>(), catches = 0, rng = random.new(seed)
+  for _ in 0..200 {
+    before = copy game.scene
+    is_open = before.outcome is not :escaped
+    match rng.below(10) {
+      0 => {
+        game.restart_street()
+        if is_open and before.turns > 0 { past.push(before) }
+        expect game.scene == if is_open { game.level().start } else { before }
+      }
+      1..=3 => {
+        game.take_back()
+        expect game.scene == if is_open { past.pop() else before } else { before }
+      }
+      4 => {
+        game.enter_next_street()
+        if not is_open { past.clear() }
+      }
+      else => {
+        game.play(moves[rng.below(moves.size)])
+        if game.scene != before {
+          past.push(before)
+          if game.scene.outcome is :caught { catches += 1 }
+        }
+      }
+    }
+
+    expect game.tally.catches == catches
   }
 }
