@@ -10,8 +10,6 @@
 - **May she get by without hiding, by blocking a beat?** Yes. A letter that's pushed onto a beat
   shortens it, which opens about one Errata Row in a hundred, such as that of seed 517. Forbidding
   that push would close the way.
-- **Should `r` ask first, or be undone by `z`?** It does neither, though it's next to `e`. A slip
-  loses her moves on that street.
 - **Should the game say which entries of a list it left out?** It doesn't. From `cat, hat, pan` it
   uses only PAN, and a file in UTF-16 is refused as having no word with an A.
 - **Should a seed that can't be built be swapped for another?** It isn't. A list with only long
@@ -30,6 +28,7 @@
 5. Every street that I'm given can be won, without making anyone suspicious.
 6. A push moves one loose consonant by one cell. No letter is ever lost, and fixed ones never move.
 7. I can wear only A and the vowels that I've freed, and I can't leave a vowel behind.
+8. Taking back a move or a restart gives me exactly the street that I had before it.
 
 ## Other rules
 - If she completes a word both ways, a proofreader reads and remembers the one across.
@@ -46,6 +45,8 @@
 - She starts each street as A, and the vowels are freed in the order E, I, O, U.
 - Taking a move back also takes back the turn and any suspicion, but a capture stays in the final
   tally. A finished street can't be reopened.
+- A restart doesn't ask, and at turn 0 it does nothing. Moves and restarts are taken back latest
+  first, as far as the start of this street. A capture that comes back isn't counted again.
 - A street that she could cross in 200 turns without hiding or blocking a beat isn't used.
 - A row of marks below the map leaves out its words if it wouldn't fit. Five marks without words
   take 38 columns, and the map needs a terminal of 8 rows to show the cells above and below her.

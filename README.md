@@ -37,7 +37,8 @@ letters.
 | arrows, or `h` `j` `k` `l` | step, or push a loose consonant such as `[S]` |
 | space or `.` | wait a turn |
 | `a` `e` `i` `o` `u` | change disguise, which takes a turn |
-| `z` or Backspace, `r` | take a move back, restart the street |
+| `r` | restart the street |
+| `z` or Backspace | take back a move or a restart |
 | `p` | pencil in hints: `o` to hide there as O, `:T:` to push a `[T]` there |
 | `?`, `q` | help, quit |
 

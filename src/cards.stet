@@ -66,7 +66,7 @@ pub fn how_to_play() -> List<List<Run>> {
       plain(" caught"),
     ],
     [],
-    [plain("arrows or h j k l   move                 z   take a move back")],
+    [plain("arrows or h j k l   move                 z   take a move back, or a restart")],
     [plain("space               wait a turn          r   restart the street")],
     [plain("a e i o u           change disguise      ?   show this page")],
     [plain("p                   pencil in hints      q   quit")],

@@ -1,4 +1,4 @@
-// A whole game: the six streets in order, taking moves back, and the final tally.
+// A whole game: the six streets in order, taking back moves and restarts, and the final tally.
 import ./city { Level, Street }
 import ./plan
 import ./scene { Move, Refusal, Scene }
@@ -19,6 +19,8 @@ pub type Game {
   levels: Frozen<List<Level>>,
   // Taking a move back replays the others, which keeps a long street cheap to remember.
   moves: List<Move> = [],
+  // The moves that each restart of this street set aside, with the latest restart's last.
+  abandoned: List<Frozen<List<Move>>> = [],
 }
   // The streets and the words stay as they were when each street was checked.
   claim every method {
@@ -71,20 +73,25 @@ pub fn Game.play(edit self, move: Move) {
   }
 }
 
-pub fn Game.take_back(edit self) { @rewind_to(max(@moves.size - 1, 0)) }
+// Takes back her latest move or restart. A street that she has finished is already in the tally,
+// so it stays finished.
+pub fn Game.take_back(edit self) {
+  if @scene.outcome is :escaped { return }
+  if @moves.pop() is none {
+    earlier = @abandoned.pop() else return
+    @moves = earlier.value
+  }
+
+  @replay()
+}
 
 pub fn Game.restart_street(edit self) {
   // However she has spoiled a street, she can get back to the one that can be won.
   claim @street == old @street
   claim if old @scene.outcome != :escaped { identical(@scene, @level().start) }
 
-  @rewind_to(0)
-}
-
-// A street that she has finished is already in the tally, so it stays finished.
-fn Game.rewind_to(edit self, turn: Int) {
-  if @scene.outcome is :escaped { return }
-  @moves.truncate(turn)
+  if @scene.outcome is :escaped or @moves.is_empty() { return }
+  @abandoned.push(Frozen.of(replace(edit @moves, [])))
   @replay()
 }
 
@@ -98,6 +105,7 @@ pub fn Game.enter_next_street(edit self) {
   if @scene.outcome is not :escaped { return }
   @street = @next_street() else return
   @moves.clear()
+  @abandoned.clear()
   @replay()
 }
 
