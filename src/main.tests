@@ -50,9 +50,10 @@ test "it says so if there's no terminal" {
   expect main() == 1 and Log.lines.any(line => line.contains("can't use the terminal"))
 }
 
-fn give_words(text: Str) {
-  Fs.files["mine.txt"] = copy text.bytes
-  Env.arguments = ["--words", "mine.txt", "--seed", "42"]
+fn give_words(text: [u8], seed: Int? = 42) {
+  Fs.files["mine.txt"] = copy text
+  Env.arguments = ["--words", "mine.txt"]
+  if seed is some(given) { Env.arguments += ["--seed", "{given}"] }
 }
 
 test "the streets are built from a user's list, and from the seed" {
@@ -89,4 +90,37 @@ test "z takes back a restart, after the moves since it and before those that it 
   screen = screen_after("\r....." + keys)
   expect screen.contains("turn {turn} ") and screen == screen_after("\r" + ".".repeat(turn))
   expect screen_after("\r.....rrzzrl").contains("turn 1 ")
+}
+
+const untidy_list = "cat, hat,pan boat CAT don't,,"
+
+test "an untidy list builds the city of its playable words" {
+  run_as_written()
+  give_words(untidy_list, 3)
+  screen = screen_after("\r")
+  give_words("cat hat pan", 3)
+  expect screen == screen_after("\r")
+}
+
+test "the help says how much of a user's list is used, and all of it shows at 80 by 24" {
+  run_as_written()
+  usual = screen_after("")
+  expect not usual.contains("Your list") and not usual.contains("A word needs")
+  give_words(untidy_list, 3)
+  help = screen_after("")
+  expect help.contains("Your list: 3 used, 2 left out") and help.contains("A word needs")
+  for line in usual.lines() { expect help.contains(line.trim()) }
+}
+
+test "a list in UTF-16 is refused by saying to save it as UTF-8" {
+  run_as_written()
+  is_big_endian = each(false, true)
+  var file = List<u8>()
+  for unit in "\u{feff}cat hat pan".char_list().map(letter => u16(Int(letter))) {
+    if is_big_endian { file.put_be16(unit) } else { file.put_le16(unit) }
+  }
+
+  give_words(file)
+  expect main() == 2 and Stdout.out.is_empty()
+  expect Log.lines.any(line => line.contains("save it as UTF-8"))
 }

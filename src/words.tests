@@ -9,6 +9,8 @@ test "a no-break space, or any other of Unicode's, separates words too" {
   expect parsed("cat{space}hat pan{space}") == ["CAT", "HAT", "PAN"]
 }
 
+test "commas separate words too" { expect parsed("cat, hat,pan,,") == ["CAT", "HAT", "PAN"] }
+
 test "a byte-order mark doesn't spoil the first word" {
   expect parsed(concat([byte_order_mark, "cat dog"])) == ["CAT", "DOG"]
 }
