@@ -112,6 +112,43 @@ test "the help says how much of a user's list is used, and all of it shows at 80
   for line in usual.lines() { expect help.contains(line.trim()) }
 }
 
+// `word` is what the game should make of the entry, if it can be played.
+table Entry  | text: Str | word: Str? {
+  small      | "cat"     | "CAT"
+  capitals   | "CAT"     | "CAT"
+  another    | "Dog"     | "DOG"
+  two_vowels | "boat"    | none
+  no_vowel   | "shy"     | none
+  one_letter | "a"       | none
+  punctuated | "don't"   | none
+  accented   | "café"    | none
+  number     | "12"      | none
+  nothing    | ""        | none
+}
+
+table Separator  | text: Str {
+  space          | " "
+  comma          | ","
+  spaced_comma   | " , "
+  line_break     | "\r\n"
+  no_break_space | "\u{a0}"
+}
+
+test "every entry of a list is either used or counted as left out" (
+  entries: [(Separator, Entry); 8],
+) {
+  run_as_written()
+  set_time_limit(120s)
+  var text = "hat", used = Set<Text>.of(["HAT"]), left_out = 0
+  for (separator, entry) in entries {
+    text.add("{separator.text}{entry.text}")
+    if entry.word is some(word) { used.add(word) } else if entry != :nothing { left_out += 1 }
+  }
+
+  give_words(text)
+  expect screen_after("").contains("Your list: {used.size} used, {left_out} left out")
+}
+
 test "a list in UTF-16 is refused by saying to save it as UTF-8" {
   run_as_written()
   is_big_endian = each(false, true)
