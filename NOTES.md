@@ -10,8 +10,6 @@
 - **May she get by without hiding, by blocking a beat?** Yes. A letter that's pushed onto a beat
   shortens it, which opens about one Errata Row in a hundred, such as that of seed 517. Forbidding
   that push would close the way.
-- **Should the game say which entries of a list it left out?** It doesn't. From `cat, hat, pan` it
-  uses only PAN, and a file in UTF-16 is refused as having no word with an A.
 - **Should a seed that can't be built be swapped for another?** It isn't. A list with only long
   words, of eight letters or so, is refused on a few starts in a hundred, and works on the others.
 - **Should the help scroll?** It doesn't, so a terminal under 21 rows loses some of the keys.
@@ -53,4 +51,7 @@
 - The top row leaves out the street's title if it wouldn't fit. Any row of text that's still too
   long ends in an ellipsis.
 - Nothing is saved, so quitting asks first.
-- A word list that can't be read or used ends the program with exit code 2.
+- In the help's count of a user's list, "used" is the different playable words, and "left out" is
+  every nonempty entry that isn't playable, repeats included. Only the ASCII comma separates words.
+- A word list that can't be read or used ends the program with exit code 2. So does one that
+  begins with a UTF-16 byte-order mark, whatever follows, and the message says to save it as UTF-8.

@@ -26,10 +26,10 @@ order. To hide in your own words in place of the game's:
     echo cat hat bed pin dog cot sun > mine.txt
     tmp/main --words mine.txt
 
-Any list in UTF-8 with whitespace between its words will do, even a whole dictionary. The game uses
-those that have two or more of the letters A to Z and nothing else, of which exactly one is a vowel.
-Y is a consonant. At least one word has to have an A. The game's own words have three to five
-letters.
+Any list in UTF-8 with whitespace or commas between its words will do, even a whole dictionary. The
+game uses those that have two or more of the letters A to Z and nothing else, of which exactly one
+is a vowel, and the help says how many it used and left out. Y is a consonant. At least one word has
+to have an A. The game's own words have three to five letters.
 
 ## Playing
 | Key | |

@@ -3,7 +3,7 @@ import extra/tui { Run, Style }
 import ./game { Game, Tally }
 import ./marks { Mark }
 import ./street_view
-import ./words { Vowel }
+import ./words { Vowel, WordList }
 
 fn plain(text: Str) -> Run { Run { text } }
 
@@ -19,11 +19,23 @@ fn sample_mark(mark: Mark) -> Run {
   sample(" {street_view.symbol(mark)} ", street_view.mark_style(mark))
 }
 
-pub fn how_to_play() -> List<List<Run>> {
+pub fn how_to_play(list: WordList, is_users_list: Bool) -> List<List<Run>> {
+  var lines: List<List<Run>> = [[bold("A   V O W E L   A T   L A R G E")], []]
+  if is_users_list { lines += list_report(list) }
+  lines + rules()
+}
+
+fn list_report(list: WordList) -> List<List<Run>> {
+  [
+    [plain("Your list: {list.all.size} used, {list.left_out} left out.")],
+    [plain("A word needs two or more letters, all A to Z, and exactly one vowel.")],
+    [],
+  ]
+}
+
+fn rules() -> List<List<Run>> {
   her = sample("(A)", street_view.her_style)
   [
-    [bold("A   V O W E L   A T   L A R G E")],
-    [],
     [plain("Vowels are banned from the city. You're A, going in to free the other four.")],
     [],
     [plain(" C "), her, plain(" T   Complete a word, across or down, and nobody will notice you.")],

@@ -2,6 +2,7 @@
 //
 // A Vowel at Large: sneak a lone vowel past the proofreaders by hiding in words.
 import cli
+import error
 import io
 import screen_io { ScreenIo }
 import terminal
@@ -41,7 +42,9 @@ fn run_on_screen(edit app: App) -> ui.Ending {
 
 fn load_words(file: cli.File?) -> WordList {
   given = file else return WordList.built_in()
-  WordList.parse(io.read(given.path()))
+  text = io.read(given.path())
+  if words.is_utf16(text) { fail error.other("it's in UTF-16, so save it as UTF-8") }
+  WordList.parse(text)
 }
 
 fn main() -> u8 {
@@ -59,7 +62,7 @@ fn main() -> u8 {
     return io.report(2, "vowel: can't build streets around these words: add some short ones")
   }
 
-  var app = App { game }
+  var app = App { game, is_users_list: options.words is not none }
   ending = run_on_screen(edit app) catch e {
     return io.report(1, "vowel: can't use the terminal: {e}")
   }

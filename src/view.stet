@@ -11,7 +11,12 @@ const key_line = "arrows move  space wait  aeiou disguise  z undo  p hints  ? he
 
 pub type Page = help | street | confirming_quit
 
-pub data App { game: Game, page: Page = :help, shows_hints: Bool = false }
+pub data App {
+  game: Game,
+  is_users_list: Bool = false,
+  page: Page = :help,
+  shows_hints: Bool = false,
+}
 
 // This runs again after every key, so the state only changes inside a handler.
 pub fn show(edit app: App) {
@@ -23,7 +28,7 @@ pub fn show(edit app: App) {
 
   match app.page {
     :help => {
-      card(cards.how_to_play())
+      card(cards.how_to_play(app.game.list, app.is_users_list))
       if [Key.enter, :escape, :char('?')].any(key => ui.is_pressed(key)) { app.page = :street }
       if ui.is_pressed(:char('q')) { app.page = :confirming_quit }
     }

@@ -16,31 +16,40 @@ pub fn vowel_for(letter: u8) -> Vowel? { Vowel.all.first_where(vowel => vowel.le
 // A word's letters, as ASCII capitals.
 pub type Word = List<u8>
 
-pub type WordList { pub readonly all: Set<Word>, by_vowel: List<List<Word>> }
-  where by_vowel.size == Vowel.all.size
+pub type WordList {
+  pub readonly all: Set<Word>,
+  // How many entries weren't playable, counting each time that one was given.
+  pub readonly left_out: Int,
+  by_vowel: List<List<Word>>,
+} where by_vowel.size == Vowel.all.size
 
 // This has no words of two letters, which would put a hiding place beside nearly every consonant.
 const built_in_text: [u8] = embed "words.txt"
 
 const byte_order_mark: [u8] = [0xef, 0xbb, 0xbf]
 
+// Says whether the text begins with either of UTF-16's byte-order marks.
+pub fn is_utf16(text: [u8]) -> Bool { text.be16(0) is some(0xfeff | 0xfffe) }
+
 pub fn WordList.built_in() -> WordList { WordList.parse(built_in_text) }
 
-// Reads words in either case, with whitespace between them. Those that she could never complete
-// are left out, so that a whole dictionary can be given.
+// Reads words in either case, with whitespace or commas between them. Those that she could never
+// complete are left out, so that a whole dictionary can be given.
 pub fn WordList.parse(text: [u8]) -> WordList {
-  var all = Set<Word>()
+  var all = Set<Word>(), left_out = 0
   decoded = (text.strip_prefix(byte_order_mark) else text).utf8_lossy()
-  for entry in unicode.words(decoded) {
-    word = entry.bytes.upper_ascii()
-    if is_playable(word) { all.add(word) }
+  for stretch in decoded.split(',') {
+    for entry in unicode.words(stretch) {
+      word = entry.bytes.upper_ascii()
+      if is_playable(word) { all.add(word) } else { left_out += 1 }
+    }
   }
 
   // A street picks its words by position, which mustn't depend on the order that they were given
   // in.
   in_order = all.keys().sorted_by(word => (word.size, word[..]))
   by_vowel = Vowel.all.map(vowel => in_order.filter(word => word.has(vowel.letter)))
-  WordList { all, by_vowel }
+  WordList { all, left_out, by_vowel }
 }
 
 pub fn WordList.with_vowel(self, vowel: Vowel) -> [Word] { @by_vowel[Int(vowel)] }
