@@ -1,0 +1,72 @@
+// Reads the help and the ending as a player would, by scrolling through them.
+import extra/term_ui as ui
+import ./city { Level, Street }
+import ./drawings { drawn }
+import ./view { App }
+
+// A game on a screen. Each of its streets is won by one step to the right.
+type Player { app: App, session: ui.Session }
+
+fn Player.new(size: (Int, Int), seed: Int = 123456) -> Player {
+  levels = Street.all.map(_ => Level { start: drawn(["@$"]), solution: [] })
+  game = Game.of_levels(levels, WordList.parse("cat cot boat"), seed)
+  Player { app: App { game, is_users_list: true }, session: ui.Session.new(size) }
+}
+
+// Returns the rows on the screen once the keys have been typed.
+fn Player.press(edit self, keys: Str) -> List<Text> {
+  @session.send_keys(keys)
+  frame = @session.render((edit provider) => with ui.View = edit provider { view.show(edit @app) })
+  frame.text().split('\n').map(row => "{row}")
+}
+
+// Scrolls down a row at a time, and returns all the words that were shown above the bottom row.
+fn Player.read_on(edit self) -> Text {
+  var screen = @press("")
+  var rows = copy screen[..screen.size - 1]
+  loop {
+    next = @press("j")
+    if next == screen { return rows.join(" ").words().list().join(" ") }
+    rows.push(next[next.size - 2])
+    screen = next
+  }
+}
+
+const winning_keys: Text = "\r" + "l\r".repeat(5) + "l"
+
+test "all of the help can be read on a small screen" {
+  help = Player(each((50, 12), (38, 8))).read_on()
+  expect help == Player((80, 24)).read_on()
+  expect help.contains("he stops to look all around, and from then on he sees further.")
+  expect help.contains("* hidden ? hidden, but he'll be suspicious x caught")
+  expect help.ends_with("p pencil in hints q quit")
+}
+
+test "the ending's tally, verdict and seed can be read on a small screen" {
+  var player = Player(each((50, 12), (38, 8)))
+  _ = player.press(winning_keys)
+  ending = player.read_on()
+  expect ending.contains("after 6 turns. You were caught 0 times, and raised suspicion 0 times.")
+  expect ending.contains("verdict: clean copy.") and ending.ends_with("use --seed 123456.")
+}
+
+test "scrolling stops at each end, so that one key turns it back" {
+  var player = Player(each((50, 12), (38, 8)))
+  (down, up) = each(("j", "k"), ("\x1b[B", "\x1b[A"))
+  top = player.press("")
+  expect player.press(up.repeat(100)) == top and player.press(down)[0] == top[1]
+  end = player.press(down.repeat(100))
+  expect player.press(down.repeat(100)) == end and player.press(up)[1] == end[0]
+  expect player.press(down) == end and end != top
+}
+
+test "Enter starts the game from anywhere in the help, which opens again at its top" {
+  var player = Player(each((50, 12), (38, 8)))
+  top = player.press("")
+  expect player.press("j".repeat(each(0, 3, 100)) + "\r")[0].contains("turn 0")
+  expect player.press("?") == top
+}
+
+test "the ending opens at its top, wherever the help was left" {
+  expect Player((38, 8)).press("jjj" + winning_keys) == Player((38, 8)).press(winning_keys)
+}
