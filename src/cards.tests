@@ -70,3 +70,44 @@ test "Enter starts the game from anywhere in the help, which opens again at its 
 test "the ending opens at its top, wherever the help was left" {
   expect Player((38, 8)).press("jjj" + winning_keys) == Player((38, 8)).press(winning_keys)
 }
+
+type Columns = Int where 38 <= it <= 130
+type Rows = Int where 8 <= it <= 40
+
+test "on any screen of at least 38 by 8, every word of each card can be read, whole and in order" (
+  columns: Columns,
+  rows: Rows,
+  seed: Int,
+) {
+  set_time_limit(120s)
+  keys = each("", winning_keys[..])
+  var small = Player((columns, rows), seed), large = Player((200, 60), seed)
+  _ = small.press(keys)
+  whole = large.press(keys)
+  expect small.read_on() == whole[..59].join(" ").words().list().join(" ")
+}
+
+test "the bottom row says what Enter does, and exactly which ways there's more to scroll to" (
+  sizes: [(Columns, Rows); 2],
+) {
+  set_time_limit(120s)
+  (keys, prompt) = each(("", "Press Enter to play."), (winning_keys[..], "Press Enter to leave."))
+  var player = Player(sizes[0])
+  _ = player.press(keys)
+
+  // The second size is that of a terminal that's resized while she's at the end.
+  for size in sizes {
+    player.session.resize(size)
+    loop {
+      screen = player.press("")
+      var turned_back = copy player
+      has_more_above = turned_back.press("k") != screen
+      has_more_below = player.press("j") != screen
+      bottom = screen[size.1 - 1].trim()
+      expect bottom.starts_with(prompt) and not bottom.contains("…")
+      expect bottom.contains("more") == (has_more_above or has_more_below)
+      expect bottom.contains("↑") == has_more_above and bottom.contains("↓") == has_more_below
+      if not has_more_below { break }
+    }
+  }
+}
