@@ -12,7 +12,6 @@
   that push would close the way.
 - **Should a seed that can't be built be swapped for another?** It isn't. A list with only long
   words, of eight letters or so, is refused on a few starts in a hundred, and works on the others.
-- **Should the help scroll?** It doesn't, so a terminal under 21 rows loses some of the keys.
 - **Should the light show everywhere without color?** Under NO_COLOR it shows only on bare pavement,
   and not on a beat, a gap or a hint. The marks beside her are still all there.
 
@@ -27,6 +26,7 @@
 6. A push moves one loose consonant by one cell. No letter is ever lost, and fixed ones never move.
 7. I can wear only A and the vowels that I've freed, and I can't leave a vowel behind.
 8. Taking back a move or a restart gives me exactly the street that I had before it.
+9. On a terminal of at least 38 by 8, I can read every word of the help and the ending.
 
 ## Other rules
 - If she completes a word both ways, a proofreader reads and remembers the one across.
@@ -50,6 +50,9 @@
   take 38 columns, and the map needs a terminal of 8 rows to show the cells above and below her.
 - The top row leaves out the street's title if it wouldn't fit. Any row of text that's still too
   long ends in an ellipsis.
+- The help and the ending wrap between words, at 76 columns at most. They open at their top, and
+  scroll a row at a time, stopping at each end. The bottom row says what Enter does, and which ways
+  there's more.
 - Nothing is saved, so quitting asks first.
 - In the help's count of a user's list, "used" is the different playable words, and "left out" is
   every nonempty entry that isn't playable, repeats included. Only the ASCII comma separates words.

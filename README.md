@@ -14,7 +14,8 @@ There are six streets, built afresh for each game around a chain of hiding place
 caged vowel, which becomes another disguise.
 
 ## Running it
-It's best on a terminal of at least 80 by 24. On a smaller one the street scrolls.
+It's best on a terminal of at least 80 by 24. On a smaller one the street scrolls, and so do the
+help and the ending, by the up and down arrows or `k` and `j`.
 
     stet build
     tmp/main

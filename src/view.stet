@@ -1,13 +1,16 @@
 // What the screen shows, and what each key does.
 import extra/term_ui as ui
 import extra/tui { Frame, Key, Run, Style }
-import ./cards
+import ./cards { Card }
 import ./game { Game }
 import ./scene { Move }
 import ./status_view
 import ./street_view
 
 const key_line = "arrows move  space wait  aeiou disguise  z undo  p hints  ? help  q quit"
+
+// A card's text wraps here even on a wider screen, so that its rows stay easy to read.
+const widest_card = 76
 
 pub type Page = help | street | confirming_quit
 
@@ -16,21 +19,29 @@ pub data App {
   is_users_list: Bool = false,
   page: Page = :help,
   shows_hints: Bool = false,
+  // How many rows of the help or the ending have been scrolled off the top.
+  scrolled: Int = 0,
+}
+
+// Every page opens at its top.
+fn App.turn_to(edit self, page: Page) {
+  @page = page
+  @scrolled = 0
 }
 
 // This runs again after every key, so the state only changes inside a handler.
 pub fn show(edit app: App) {
   if app.game.is_won() {
-    card(cards.ending(app.game))
+    show_card(cards.ending(app.game), edit app.scrolled)
     if ui.is_pressed(:enter) or ui.is_pressed(:char('q')) { ui.quit() }
     return
   }
 
   match app.page {
     :help => {
-      card(cards.how_to_play(app.game.list, app.is_users_list))
-      if [Key.enter, :escape, :char('?')].any(key => ui.is_pressed(key)) { app.page = :street }
-      if ui.is_pressed(:char('q')) { app.page = :confirming_quit }
+      show_card(cards.how_to_play(app.game.list, app.is_users_list), edit app.scrolled)
+      if [Key.enter, :escape, :char('?')].any(key => ui.is_pressed(key)) { app.turn_to(:street) }
+      if ui.is_pressed(:char('q')) { app.turn_to(:confirming_quit) }
     }
     :street => {
       street(app)
@@ -42,7 +53,7 @@ pub fn show(edit app: App) {
       ui.dialog("quit", "Leave the city?", () => {
         ui.text("This game will be lost. Press y to quit, or n to stay.")
         if ui.is_pressed(:char('y')) { ui.quit() }
-        if ui.is_pressed(:char('n')) or ui.is_pressed(:escape) { app.page = :street }
+        if ui.is_pressed(:char('n')) or ui.is_pressed(:escape) { app.turn_to(:street) }
       })
     }
   }
@@ -60,8 +71,8 @@ fn street(app: App) {
 }
 
 fn street_keys(edit app: App) {
-  if ui.is_pressed(:char('q')) { app.page = :confirming_quit }
-  if ui.is_pressed(:char('?')) { app.page = :help }
+  if ui.is_pressed(:char('q')) { app.turn_to(:confirming_quit) }
+  if ui.is_pressed(:char('?')) { app.turn_to(:help) }
   if ui.is_pressed(:char('z')) or ui.is_pressed(:backspace) { app.game.take_back() }
   if ui.is_pressed(:char('p')) { app.shows_hints = not app.shows_hints }
   if ui.is_pressed(:char('r')) { app.game.restart_street() }
@@ -73,16 +84,33 @@ fn street_keys(edit app: App) {
   })
 }
 
-// Draws the lines as one block in the middle of the screen. If they don't all fit, the last one
-// still shows, since it says how to go on.
-fn card(lines: [List<Run>]) {
-  widest = lines.map(line => tui.row_width(line)).max() else 0
-  ui.canvas((edit frame) => {
-    left = max(frame.columns - widest, 0) / 2
-    top = max(frame.rows - lines.size, 0) / 2
-    shown = lines[..lines.size - 1].first_items(max(frame.rows - 1, 0)) + lines.last_items(1)
-    for row, line in shown { put_text(edit frame, left, top + row, line) }
+// Draws the card as one block, in the middle of the screen if it fits, and otherwise scrolls it.
+// Its prompt is always on the bottom row.
+fn show_card(card: Card, edit scrolled: Int) {
+  ui.with_size((columns, screen_rows) => {
+    rows = card.paragraphs.flat_map(paragraph => paragraph.rows(min(columns, widest_card)))
+    room = max(screen_rows - 1, 0)
+    furthest = max(rows.size - room, 0)
+    first = min(scrolled, furthest)  // The screen may have grown since she scrolled.
+    if ui.is_pressed(:up) or ui.is_pressed(:char('k')) { scrolled = max(first - 1, 0) }
+    if ui.is_pressed(:down) or ui.is_pressed(:char('j')) { scrolled = min(first + 1, furthest) }
+
+    left = max(columns - (rows.map(row => tui.row_width(row)).max() else 0), 0) / 2
+    top = max(room - rows.size, 0) / 2
+    ui.canvas((edit frame) => {
+      for i, row in rows[first..].first_items(room) { put_text(edit frame, left, top + i, row) }
+    })
+
+    more = scroll_hint(first > 0, first < furthest)
+    centered([Run { text: card.prompt, style: Style { bold: true } }, Run { text: more }])
   })
+}
+
+table scroll_hint(has_more_above: Bool, has_more_below: Bool) -> Str {
+  false | false => ""
+  false | true  => "   more ↓"
+  true  | true  => "   more ↑↓"
+  true  | false => "   more ↑"
 }
 
 fn centered(runs: [Run]) { fitted(_ => copy runs) }

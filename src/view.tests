@@ -76,7 +76,8 @@ test "no word or number is cut short without an ellipsis" {
   )
 
   rows = [".@$", "C.T"]
-  whole = screen_after(rows, keys)
+  var whole = screen_after(rows, keys)
+  if not has_map { whole.add(" more ↓") }  // A card says this once it no longer fits.
   for row, line in screen_after(rows, keys, (each(1..80), 24)).lines() {
     if has_map and 1 <= row <= grid.height { continue }
     for word in line.words() { expect whole.words().has(word) or word.ends_with("…") }
