@@ -161,3 +161,26 @@ test "a list in UTF-16 is refused by saying to save it as UTF-8" {
   expect main() == 2 and Stdout.out.is_empty()
   expect Log.lines.any(line => line.contains("save it as UTF-8"))
 }
+
+// These words can't be built from seed 49, and can from 50.
+const long_words = "scratchy strength"
+
+test "a fresh seed that can't be built gives way to another, which is shown" {
+  run_as_written()
+  set_time_limit(120s)
+  give_words(long_words, none)
+  Random.below.answer_next(49)
+  Random.below.answer_next(50)
+  screen = screen_after("\r")
+  expect screen.lines()[0].ends_with("seed 50")
+  give_words(long_words, 50)
+  expect screen == screen_after("\r")
+}
+
+test "a given seed is never swapped, and its refusal names it" {
+  run_as_written()
+  set_time_limit(120s)
+  give_words(long_words, 49)
+  expect main() == 2 and Stdout.out.is_empty()
+  expect Log.lines.any(line => line.contains("seed 49: try another seed, or shorter words"))
+}
