@@ -177,6 +177,21 @@ test "a fresh seed that can't be built gives way to another, which is shown" {
   expect screen == screen_after("\r")
 }
 
+test "a list is refused only after five fresh seeds have failed" {
+  run_as_written()
+  set_time_limit(300s)
+  give_words(long_words, none)
+  for _ in 0..4 { Random.below.answer_next(49) }
+  fifth = each(49, 50)
+  Random.below.answer_next(fifth)
+  if fifth == 50 {
+    expect screen_after("\r").lines()[0].ends_with("seed 50")
+  } else {
+    expect main() == 2 and Stdout.out.is_empty() and Random.below.calls.size == 5
+    expect Log.lines.any(line => line.contains("can't build streets around these words"))
+  }
+}
+
 test "a given seed is never swapped, and its refusal names it" {
   run_as_written()
   set_time_limit(120s)
