@@ -10,8 +10,6 @@
 - **May she get by without hiding, by blocking a beat?** Yes. A letter that's pushed onto a beat
   shortens it, which opens about one Errata Row in a hundred, such as that of seed 517. Forbidding
   that push would close the way.
-- **Should a seed that can't be built be swapped for another?** It isn't. A list with only long
-  words, of eight letters or so, is refused on a few starts in a hundred, and works on the others.
 - **Should the light show everywhere without color?** Under NO_COLOR it shows only on bare pavement,
   and not on a beat, a gap or a hint. The marks beside her are still all there.
 
@@ -27,6 +25,8 @@
 7. I can wear only A and the vowels that I've freed, and I can't leave a vowel behind.
 8. Taking back a move or a restart gives me exactly the street that I had before it.
 9. On a terminal of at least 38 by 8, I can read every word of the help and the ending.
+10. The seed on the screen builds that same city again, and every seed and list that played before,
+    with no comma in the list, builds the city that it did.
 
 ## Other rules
 - If she completes a word both ways, a proofreader reads and remembers the one across.

@@ -85,7 +85,8 @@ passes exactly when every move is accepted, you're never caught, nobody grows su
 escape. It's also proved that each street begins, and restarts, just as it was when it was checked.
 
 That streets can be built at all is only tested. If a word list won't allow it, the game says so
-before it starts. With only long words, that can depend on the seed.
+before it starts. With only long words, that can depend on the seed, so it tries up to five fresh
+ones. A seed that you give is never swapped, and its refusal names it.
 
 ## What's only tested
 - **The marks on the screen.** On real streets, in crowded made-up ones and on terminals down to 38

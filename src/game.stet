@@ -28,15 +28,20 @@ pub type Game {
   }
 
 // All the streets are built now, so that a word list can't let the player down halfway through.
-pub fn Game.new(take list: WordList, seed: Int) -> Game {
+// The game has the first of `seeds` from which they can be.
+pub fn Game.new(take list: WordList, seeds: [Int]) -> Game {
   claim if succeeds {
     every level in result.levels { plan.wins(level.start, level.solution, result.list) }
   }
 
   claim if succeeds { identical(result.scene, result.level().start) }
 
-  levels = Street.all.map(street => city.build(street, list, seed))
-  Game.of_levels(levels, list, seed)
+  for seed in seeds {
+    levels = Street.all.map(street => city.build(street, list, seed)) catch _ { continue }
+    return Game.of_levels(levels, list, seed)
+  }
+
+  fail city.Unbuildable {}
 }
 
 // `levels` has one for each street.

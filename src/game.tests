@@ -3,7 +3,7 @@ import ./drawings { drawn, few_words }
 import ./grid { Direction }
 
 fn new_game() -> Game {
-  Game.new(WordList.built_in(), 1) catch _ { panic("it wasn't built") }
+  Game.new(WordList.built_in(), [1]) catch _ { panic("it wasn't built") }
 }
 
 fn Game.solve_street(edit self) {

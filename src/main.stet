@@ -22,6 +22,9 @@ Options is cli.Cli { words as "-w --words FILE", seed as "-s --seed N" }
 // A seed is shown on the screen, so a fresh one is kept short enough to type.
 const fresh_seeds = 1_000_000
 
+// With only long words, a few seeds in a hundred can't be built.
+const fresh_tries = 5
+
 // How long the program has to finish after a signal such as SIGTERM.
 const time_to_stop = 5s
 
@@ -47,6 +50,15 @@ fn load_words(file: cli.File?) -> WordList {
   WordList.parse(text)
 }
 
+// A seed that the user gave is never swapped for another.
+fn seeds_to_try(given: Int?) -> List<Int> {
+  if given is some(seed) {
+    [seed]
+  } else {
+    List.filled_by(fresh_tries, _ => Random.below(fresh_seeds))
+  }
+}
+
 fn main() -> u8 {
   options = cli.read<Options>("vowel") catch e { return cli.report(e) }
   list = load_words(options.words) catch e {
@@ -57,9 +69,14 @@ fn main() -> u8 {
     return io.report(2, "vowel: the word list needs a word whose only vowel is A, such as cat")
   }
 
-  seed = options.seed else Random.below(fresh_seeds)
-  game = Game.new(list, seed) catch _ {
-    return io.report(2, "vowel: can't build streets around these words: add some short ones")
+  game = Game.new(list, seeds_to_try(options.seed)) catch _ {
+    advice: LogLine = if options.seed is some(seed) {
+      " with seed {seed}: try another seed, or shorter words"
+    } else {
+      ": add some short ones"
+    }
+
+    return io.report(2, "vowel: can't build streets around these words{advice}")
   }
 
   var app = App { game, is_users_list: options.words is not none }
