@@ -199,3 +199,14 @@ test "a given seed is never swapped, and its refusal names it" {
   expect main() == 2 and Stdout.out.is_empty()
   expect Log.lines.any(line => line.contains("seed 49: try another seed, or shorter words"))
 }
+
+test "capitals move her, take back, and answer the question on quitting" {
+  run_as_written()
+  Env.arguments = ["--seed", "11"]
+  expect screen_after("\rL.").contains("turn 2 ")
+  screen = screen_after("\rL.Z")
+  expect screen.contains("turn 1 ") and screen.contains("▒▒▒ + (A)")
+  expect screen_after("\rL.ZQ").contains("Leave the city?") and screen_after("\rL.ZQN") == screen
+  Stdin.after(1s, "\rL.ZQNQY")
+  expect main() == 0
+}
