@@ -4,15 +4,19 @@ import ./drawings { drawn }
 import ./grid { Spot }
 import ./words { WordList }
 
-// Plays a game whose streets are all this drawing, and returns the text on the screen.
-fn screen_after(rows: [Str], keys: Str, size: (Int, Int) = (80, 24)) -> Text {
+// Plays a game whose streets are all this drawing. Returns the screen, and whether it has quit.
+fn played(rows: [Str], keys: Str, size: (Int, Int)) -> (Frame, Bool) {
   hints = Map.of_pairs([(Spot { x: 4, y: 0 }, u8('O'))])
   levels = Street.all.map(_ => Level { start: drawn(rows), solution: [], hints })
   game = Game.of_levels(levels, WordList.parse("cat cot dog"), 123456)
   var app = App { game, page: :street }, session = ui.Session.new(size)
   session.send_keys(keys)
   frame = session.render((edit provider) => with ui.View = edit provider { show(edit app) })
-  frame.text()
+  (frame, session.has_quit())
+}
+
+fn screen_after(rows: [Str], keys: Str, size: (Int, Int) = (80, 24)) -> Text {
+  played(rows, keys, size).0.text()
 }
 
 test "the arrows and h, j, k and l move her" {
@@ -139,4 +143,22 @@ test "z brings back a capture that r undid, and it isn't counted again" {
 
 test "z does nothing on a new street, even if she restarted the last one" {
   expect screen_after(["@.$"], "lrll\rz") == screen_after(["@.$"], "ll\r")
+}
+
+test "on every page, every capital does just what its small letter does" {
+  // These reach the street, where she can go any way and wear any vowel, the help and the ending,
+  // both scrolled a little, and the question on quitting.
+  rows = ["......", "@EIOU.", "$....."]
+  (opening, sign) = each(
+    ("llll", "turn 4"),
+    ("llllo", "(O)"),
+    ("?j", "play.   more ↑↓"),
+    ("q", "Leave the city?"),
+    ("llllhhhhj\r".repeat(5) + "llllhhhhjj", "leave.   more ↑↓"),
+  )
+  expect screen_after(rows, opening, (38, 8)).contains(sign)
+  letter = Char(u8(each(Int('a')..=Int('z'))))
+  (small, small_quits) = played(rows, "{opening}{letter}", (38, 8))
+  (capital, capital_quits) = played(rows, "{opening}{"{letter}".upper_ascii()}", (38, 8))
+  expect capital.text() == small.text() and capital_quits == small_quits
 }
