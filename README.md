@@ -43,6 +43,8 @@ to have an A. The game's own words have three to five letters.
 | `p` | pencil in hints: `o` to hide there as O, `:T:` to push a `[T]` there |
 | `?`, `q` | help, quit |
 
+A capital does the same as its small letter.
+
 You move, the proofreaders (`¶`) look, and then they walk. End a move in their light outside a word
 and you're caught. The whole unbroken run of letters has to be in the list, so `XCAT` hides nobody.
 A `_` is a gap that one of your disguises would fill.

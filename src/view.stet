@@ -33,15 +33,15 @@ fn App.turn_to(edit self, page: Page) {
 pub fn show(edit app: App) {
   if app.game.is_won() {
     show_card(cards.ending(app.game), edit app.scrolled)
-    if ui.is_pressed(:enter) or ui.is_pressed(:char('q')) { ui.quit() }
+    if is_pressed(:enter) or is_pressed(:char('q')) { ui.quit() }
     return
   }
 
   match app.page {
     :help => {
       show_card(cards.how_to_play(app.game.list, app.is_users_list), edit app.scrolled)
-      if [Key.enter, :escape, :char('?')].any(key => ui.is_pressed(key)) { app.turn_to(:street) }
-      if ui.is_pressed(:char('q')) { app.turn_to(:confirming_quit) }
+      if [Key.enter, :escape, :char('?')].any(key => is_pressed(key)) { app.turn_to(:street) }
+      if is_pressed(:char('q')) { app.turn_to(:confirming_quit) }
     }
     :street => {
       street(app)
@@ -52,8 +52,8 @@ pub fn show(edit app: App) {
       street(app)
       ui.dialog("quit", "Leave the city?", () => {
         ui.text("This game will be lost. Press y to quit, or n to stay.")
-        if ui.is_pressed(:char('y')) { ui.quit() }
-        if ui.is_pressed(:char('n')) or ui.is_pressed(:escape) { app.turn_to(:street) }
+        if is_pressed(:char('y')) { ui.quit() }
+        if is_pressed(:char('n')) or is_pressed(:escape) { app.turn_to(:street) }
       })
     }
   }
@@ -71,17 +71,36 @@ fn street(app: App) {
 }
 
 fn street_keys(edit app: App) {
-  if ui.is_pressed(:char('q')) { app.turn_to(:confirming_quit) }
-  if ui.is_pressed(:char('?')) { app.turn_to(:help) }
-  if ui.is_pressed(:char('z')) or ui.is_pressed(:backspace) { app.game.take_back() }
-  if ui.is_pressed(:char('p')) { app.shows_hints = not app.shows_hints }
-  if ui.is_pressed(:char('r')) { app.game.restart_street() }
-  if ui.is_pressed(:enter) { app.game.enter_next_street() }
-  ui.intercept_keys(event => {
-    :key(key, :plain) = event else return false
+  if is_pressed(:char('q')) { app.turn_to(:confirming_quit) }
+  if is_pressed(:char('?')) { app.turn_to(:help) }
+  if is_pressed(:char('z')) or is_pressed(:backspace) { app.game.take_back() }
+  if is_pressed(:char('p')) { app.shows_hints = not app.shows_hints }
+  if is_pressed(:char('r')) { app.game.restart_street() }
+  if is_pressed(:enter) { app.game.enter_next_street() }
+  on_key(key => {
     app.game.play(move_for(key) else return false)
     true
   })
+}
+
+// Every key is read through here, so that a capital acts as its small letter. `handle` returns
+// whether it took the key.
+fn on_key(handle: fn(Key) -> Bool) {
+  ui.intercept_keys(event => match event {
+    :key(:char(letter), :plain) => handle(:char(letter.lower_ascii()))
+    :key(key, :plain) => handle(key)
+    else => false
+  })
+}
+
+fn is_pressed(wanted: Key) -> Bool {
+  var is_taken = false
+  on_key(key => {
+    is_taken = key == wanted
+    is_taken
+  })
+
+  is_taken
 }
 
 // Draws the card as one block, in the middle of the screen if it fits, and otherwise scrolls it.
@@ -92,8 +111,8 @@ fn show_card(card: Card, edit scrolled: Int) {
     room = max(screen_rows - 1, 0)
     furthest = max(rows.size - room, 0)
     first = min(scrolled, furthest)  // The screen may have grown since she scrolled.
-    if ui.is_pressed(:up) or ui.is_pressed(:char('k')) { scrolled = max(first - 1, 0) }
-    if ui.is_pressed(:down) or ui.is_pressed(:char('j')) { scrolled = min(first + 1, furthest) }
+    if is_pressed(:up) or is_pressed(:char('k')) { scrolled = max(first - 1, 0) }
+    if is_pressed(:down) or is_pressed(:char('j')) { scrolled = min(first + 1, furthest) }
 
     left = max(columns - (rows.map(row => tui.row_width(row)).max() else 0), 0) / 2
     top = max(room - rows.size, 0) / 2
