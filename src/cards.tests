@@ -111,3 +111,18 @@ test "the bottom row says what Enter does, and exactly which ways there's more t
     }
   }
 }
+
+test "the verdict goes by captures plus suspicions" {
+  (total, expected) = each(
+    (0, "clean copy."),
+    (1, "a few small corrections."),
+    (5, "a few small corrections."),
+    (6, "needs another draft."),
+    (15, "needs another draft."),
+    (16, "more red ink than black."),
+  )
+
+  for catches in 0..=total {
+    expect verdict(Tally { catches, suspicions: total - catches }) == expected
+  }
+}

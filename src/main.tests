@@ -162,6 +162,23 @@ test "a list in UTF-16 is refused by saying to save it as UTF-8" {
   expect Log.lines.any(line => line.contains("save it as UTF-8"))
 }
 
+test "a game without --seed gets a fresh city, which the seed on its screen builds again" {
+  run_as_written()
+  set_time_limit(120s)
+  screens = List.filled_by(10, _ => screen_after("\r"))
+  seeds = screens.map(screen => "{screen.lines()[0].cut_last(' ').1 else ""}")
+  expect seeds.any(seed => seed != seeds[0])
+  Env.arguments = ["--seed", seeds[9]]
+  expect screen_after("\r") == screens[9]
+}
+
+test "a list that no seed can build is refused without --seed too" {
+  run_as_written()
+  set_time_limit(300s)
+  give_words("a" + "h".repeat(30), none)
+  expect main() == 2 and Log.lines.any(line => line.contains("can't build streets"))
+}
+
 // These words can't be built from seed 49, and can from 50.
 const long_words = "scratchy strength"
 

@@ -120,6 +120,15 @@ test "the last gate leads to the ending" {
   expect ending.contains("after 6 turns") and ending.contains("clean copy")
 }
 
+test "the ending counts the suspicions of every street, and its verdict goes by them" {
+  // On the second and third streets, she lets him read CAT and then turns it into COT.
+  (unnoticed, suspected) = ("ljj\r", "lj  oj\r")
+  keys = "{unnoticed}{suspected}{suspected}{unnoticed}{unnoticed}ljj"
+  ending = screen_after(["@O.......", "C.T.----<", "#$"], keys)
+  expect ending.contains("You were caught 0 times, and raised suspicion 2 times.")
+  expect ending.contains("a few small corrections.")
+}
+
 test "every page can be drawn on a screen of any size" (columns: u8, rows: u8) {
   _ = screen_after(["@$"], each("", "?", "q", "l\r".repeat(6)), (Int(columns), Int(rows)))
 }
