@@ -77,6 +77,10 @@ the game never crashes isn't proved.
 - **Vowels.** On a street, you can only wear A or a vowel that's free, you free one only by reaching
   its cage, and the gate is locked exactly while one is caged. Carrying them to the next street is
   only tested.
+- **Taking back.** Until you leave by the gate, taking back a move or a restart gives you exactly
+  the street that you had before it, however far back you go, and leaves the tally as it is.
+- **Seeds.** A game's six streets are the ones that its seed builds from its words. Choosing that
+  seed and showing it are only tested.
 - **Marks.** Each step, wait and disguise has a mark exactly when it can be made, and the mark says
   what that move does in the game, down to the word and the one that he remembers. The open gate
   counts as safe even in his light. Drawing the marks is only tested.
@@ -97,5 +101,9 @@ ones. A seed that you give is never swapped, and its refusal names it.
 - **The light on the screen** is compared with what the proofreaders see, cell by cell. It doesn't
   show on a cell with a color of its own, such as a cage or the open gate. Without color, it shows
   only on bare pavement.
+- **The help and the ending** are scrolled through on terminals down to 38 by 8, and compared word
+  for word with what a huge one shows.
+- **Old seeds.** Four seeds and lists are compared with the cities that they have always built.
 - Patrols, when and for how long a proofreader stares, that each street has its cage and a safe
-  start, reading a word list, why a move was refused, undo, the tally and the rest of the screen.
+  start, reading a word list, why a move was refused, that a new street has nothing to take back,
+  adding up the tally, the verdict and the rest of the screen.

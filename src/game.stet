@@ -1,4 +1,6 @@
 // A whole game: the six streets in order, taking back moves and restarts, and the final tally.
+part undo_proofs
+
 import ./city { Level, Street }
 import ./plan
 import ./scene { Move, Refusal, Scene }
@@ -22,6 +24,10 @@ pub type Game {
   // The moves that each restart of this street set aside, with the latest restart's last.
   abandoned: List<Frozen<List<Move>>> = [],
 }
+  // The scene is always what her moves have made of this street.
+  claim @levels.size == Street.all.size
+  claim identical(plan.played(@levels[Int(@street)].start, @moves, @list), some(@scene))
+
   // The streets and the words stay as they were when each street was checked.
   claim every method {
     identical(@levels, old @levels) and identical(@list, old @list)
@@ -35,6 +41,13 @@ pub fn Game.new(take list: WordList, seeds: [Int]) -> Game {
   }
 
   claim if succeeds { identical(result.scene, result.level().start) }
+
+  // The seed that she's shown is one of those that were asked for, and builds this city.
+  claim if succeeds {
+    seeds.has(result.seed) and every i, street in Street.all {
+      identical(result.levels[i], city.build(street, result.list, result.seed))
+    }
+  }
 
   for seed in seeds {
     levels = Street.all.map(street => city.build(street, list, seed)) catch _ { continue }
@@ -81,23 +94,24 @@ pub fn Game.play(edit self, move: Move) {
 // Takes back her latest move or restart. A street that she has finished is already in the tally,
 // so it stays finished.
 pub fn Game.take_back(edit self) {
-  if @scene.outcome is :escaped { return }
-  if @moves.pop() is none {
-    earlier = @abandoned.pop() else return
-    @moves = earlier.value
-  }
+  claim @tally == old @tally
 
-  @replay()
+  if @scene.outcome is :escaped { return }
+  if not @moves.is_empty() {
+    @return_to(@moves[..@moves.size - 1])
+  } else if @abandoned.pop() is some(earlier) {
+    @return_to(earlier.value)
+  }
 }
 
 pub fn Game.restart_street(edit self) {
   // However she has spoiled a street, she can get back to the one that can be won.
-  claim @street == old @street
+  claim @street == old @street and @tally == old @tally
   claim if old @scene.outcome != :escaped { identical(@scene, @level().start) }
 
   if @scene.outcome is :escaped or @moves.is_empty() { return }
-  @abandoned.push(Frozen.of(replace(edit @moves, [])))
-  @replay()
+  @abandoned.push(Frozen.of(@moves))
+  @return_to([])
 }
 
 pub fn Game.enter_next_street(edit self) {
@@ -109,17 +123,25 @@ pub fn Game.enter_next_street(edit self) {
 
   if @scene.outcome is not :escaped { return }
   @street = @next_street() else return
+  @scene = @levels[Int(@street)].start
   @moves.clear()
   @abandoned.clear()
-  @replay()
+  @refusal = none
 }
 
-fn Game.replay(edit self) {
+// Puts the street as it was after those moves.
+fn Game.return_to(edit self, take moves: List<Move>) {
+  spec start = @level().start
   var current = copy @level().start
-  for move in @moves {
+  for turn, move in moves {
+    invariant plan.played(start, moves[..turn], @list) is some(so_far)
+      and identical(so_far, current)
+
+    prove identical(plan.played(start, moves[..turn + 1], @list), current.after(move, @list))
     current.play(move, @list) catch _ { panic("this move was accepted before") }
   }
 
   @scene = current
+  @moves = moves
   @refusal = none
 }

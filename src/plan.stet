@@ -101,7 +101,7 @@ fn cross(start: Scene, leg: Leg, list: WordList) -> Plan? {
 }
 
 // Returns the scene after all of the moves, or none if one of them is refused.
-spec fn played(start: Scene, moves: [Move], list: WordList) -> Scene? {
+pub spec fn played(start: Scene, moves: [Move], list: WordList) -> Scene? {
   last = moves.last() else return start
   (try played(start, moves[..moves.size - 1], list)).after(last, list)
 }
