@@ -1,17 +1,7 @@
 # Notes
 
 ## Open questions about the spec
-- **What does suspicion lead to?** The spec doesn't say, but it does say that she's overlooked
-  *whenever* she completes a word. So suspicion never catches her by itself. It makes that
-  proofreader more watchful.
-- **Is a gap a word that he saw?** No. Seeing `C T` and later `CAT` doesn't make him suspicious, or
-  no hiding place could be used twice. Seeing `CAT`, then the gap, then `COT` does.
-- **Does a user's list replace the game's, or add to it?** It replaces it.
-- **May she get by without hiding, by blocking a beat?** Yes. A letter that's pushed onto a beat
-  shortens it, which opens about one Errata Row in a hundred, such as that of seed 517. Forbidding
-  that push would close the way.
-- **Should the light show everywhere without color?** Under NO_COLOR it shows only on bare pavement,
-  and not on a beat, a gap or a hint. The marks beside her are still all there.
+None.
 
 ## Rules that must always hold
 1. I'm hidden exactly when the whole unbroken run of letters through me, across or down, is in the
@@ -26,9 +16,16 @@
 8. Taking back a move or a restart gives me exactly the street that I had before it.
 9. On a terminal of at least 38 by 8, I can read every word of the help and the ending.
 10. The seed on the screen builds that same city again, and every seed and list that played before,
-    with no comma in the list, builds the city that it did.
+    with no comma in the list, builds the city that it did. The one exception is a file that begins
+    with a UTF-16 byte-order mark, which is always refused.
 
 ## Other rules
+- Suspicion never catches her in a word. It only makes that proofreader more watchful.
+- A gap isn't a word that he saw. Seeing `C T` and later `CAT` doesn't make him suspicious. Seeing
+  `CAT`, then the gap, then `COT` does.
+- A user's list replaces the game's.
+- She may block a beat by pushing a letter onto it, even if that lets her by without hiding.
+- Without color, light shows only on bare pavement, and not on a beat, a gap or a hint.
 - If she completes a word both ways, a proofreader reads and remembers the one across.
 - A proofreader sees a half circle with a radius of four cells, ahead and to both sides. Walls
   block his view, and letters don't. At a corner, a wall blocks it if it's the cell nearest to the
