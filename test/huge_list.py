@@ -26,20 +26,20 @@ game = subprocess.Popen(
 )
 
 
-def wait_for(text):
+def wait_for(*texts):
     seen = b""
-    while text.encode() not in seen:
-        assert select.select([terminal], [], [], 30)[0], f"it didn't show {text}, but {seen}"
+    while not all(text.encode() in seen for text in texts):
+        assert select.select([terminal], [], [], 30)[0], f"it didn't show {texts}, but {seen}"
         seen += os.read(terminal, 65536)
 
 
 try:
-    wait_for("Press Enter to play.")
+    wait_for("Your list: 972405 used, 0 left out.", "Press Enter to play.")
     os.write(terminal, b"\r")
     wait_for("seed 7")
 
     # This would be far too slow if a key cost time in proportion to the list.
-    os.write(terminal, b" " * 1000 + b"q")
+    os.write(terminal, b" " * 1000 + b"rz" * 100 + b"q")
     wait_for("Leave the city?")
     os.write(terminal, b"y")
     wait_for("\x1b[?1049l")  # This leaves the full screen.
