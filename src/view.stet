@@ -33,15 +33,27 @@ fn App.turn_to(edit self, page: Page) {
 pub fn show(edit app: App) {
   if app.game.is_won() {
     show_card(cards.ending(app.game), edit app.scrolled)
-    if is_pressed(:enter) or is_pressed(:char('q')) { ui.quit() }
+    on_key(key => {
+      if key is not :enter | :char('q') { return false }
+      ui.quit()
+      true
+    })
+
     return
   }
 
   match app.page {
     :help => {
       show_card(cards.how_to_play(app.game.list, app.is_users_list), edit app.scrolled)
-      if [Key.enter, :escape, :char('?')].any(key => is_pressed(key)) { app.turn_to(:street) }
-      if is_pressed(:char('q')) { app.turn_to(:confirming_quit) }
+      on_key(key => {
+        match key {
+          :enter | :escape | :char('?') => app.turn_to(:street)
+          :char('q') => app.turn_to(:confirming_quit)
+          else => return false
+        }
+
+        true
+      })
     }
     :street => {
       street(app)
@@ -52,8 +64,15 @@ pub fn show(edit app: App) {
       street(app)
       ui.dialog("quit", "Leave the city?", () => {
         ui.text("This game will be lost. Press y to quit, or n to stay.")
-        if is_pressed(:char('y')) { ui.quit() }
-        if is_pressed(:char('n')) or is_pressed(:escape) { app.turn_to(:street) }
+        on_key(key => {
+          match key {
+            :char('y') => ui.quit()
+            :char('n') | :escape => app.turn_to(:street)
+            else => return false
+          }
+
+          true
+        })
       })
     }
   }
@@ -71,36 +90,29 @@ fn street(app: App) {
 }
 
 fn street_keys(edit app: App) {
-  if is_pressed(:char('q')) { app.turn_to(:confirming_quit) }
-  if is_pressed(:char('?')) { app.turn_to(:help) }
-  if is_pressed(:char('z')) or is_pressed(:backspace) { app.game.take_back() }
-  if is_pressed(:char('p')) { app.shows_hints = not app.shows_hints }
-  if is_pressed(:char('r')) { app.game.restart_street() }
-  if is_pressed(:enter) { app.game.enter_next_street() }
   on_key(key => {
-    app.game.play(move_for(key) else return false)
+    match key {
+      :char('q') => app.turn_to(:confirming_quit)
+      :char('?') => app.turn_to(:help)
+      :char('z') | :backspace => app.game.take_back()
+      :char('p') => app.shows_hints = not app.shows_hints
+      :char('r') => app.game.restart_street()
+      :enter => app.game.enter_next_street()
+      else => app.game.play(move_for(key) else return false)
+    }
+
     true
   })
 }
 
 // Every key is read through here, so that a capital acts as its small letter. `handle` returns
-// whether it took the key.
+// whether it took the key. Each one that's asked costs a run of the view, so a page has few.
 fn on_key(handle: fn(Key) -> Bool) {
   ui.intercept_keys(event => match event {
     :key(:char(letter), :plain) => handle(:char(letter.lower_ascii()))
     :key(key, :plain) => handle(key)
     else => false
   })
-}
-
-fn is_pressed(wanted: Key) -> Bool {
-  var is_taken = false
-  on_key(key => {
-    is_taken = key == wanted
-    is_taken
-  })
-
-  is_taken
 }
 
 // Draws the card as one block, in the middle of the screen if it fits, and otherwise scrolls it.
@@ -111,8 +123,15 @@ fn show_card(card: Card, edit scrolled: Int) {
     room = max(screen_rows - 1, 0)
     furthest = max(rows.size - room, 0)
     first = min(scrolled, furthest)  // The screen may have grown since she scrolled.
-    if is_pressed(:up) or is_pressed(:char('k')) { scrolled = max(first - 1, 0) }
-    if is_pressed(:down) or is_pressed(:char('j')) { scrolled = min(first + 1, furthest) }
+    on_key(key => {
+      match key {
+        :up | :char('k') => scrolled = max(first - 1, 0)
+        :down | :char('j') => scrolled = min(first + 1, furthest)
+        else => return false
+      }
+
+      true
+    })
 
     left = max(columns - (rows.map(row => tui.row_width(row)).max() else 0), 0) / 2
     top = max(room - rows.size, 0) / 2

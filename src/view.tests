@@ -115,6 +115,17 @@ test "q asks first, and n goes back to the street" {
   expect screen_after(["@..."], "qlnl").contains("turn 1")
 }
 
+test "? also closes the help, and q there asks first" {
+  expect screen_after(["@..."], "??") == screen_after(["@..."], "")
+  expect screen_after(["@..."], "?q").contains("Leave the city?")
+}
+
+test "only Enter and q leave the ending" {
+  key = each("\r", "q", "j", "k", "y", "z", " ")
+  (_, has_quit) = played(["@$"], "l\r".repeat(5) + "l" + key, (80, 24))
+  expect has_quit == (key == "\r" or key == "q")
+}
+
 test "the last gate leads to the ending" {
   ending = screen_after(["@$"], "l\r".repeat(5) + "l")
   expect ending.contains("after 6 turns") and ending.contains("clean copy")
