@@ -4,6 +4,7 @@ import fcntl
 import itertools
 import os
 import pty
+import re
 import select
 import struct
 import subprocess
@@ -30,7 +31,9 @@ def wait_for(*texts):
     seen = b""
     while not all(text.encode() in seen for text in texts):
         assert select.select([terminal], [], [], 30)[0], f"it didn't show {texts}, but {seen}"
-        seen += os.read(terminal, 65536)
+
+        # A plain space can be sent as a move of the cursor.
+        seen = re.sub(rb"\x1b\[\d+;\d+H", b" ", seen + os.read(terminal, 65536))
 
 
 try:
