@@ -18,6 +18,11 @@ None.
 10. The seed on the screen builds that same city again, and every seed and list that played before,
     with no comma in the list, builds the city that it did. The one exception is a file that begins
     with a UTF-16 byte-order mark, which is always refused.
+11. A game that I stop and carry on, however often, answers every later key just as if I'd never
+    stopped, down to the ending's tally.
+12. However a kept game is stopped, its file carries on from the last change that I saw or a later
+    one, unless the screen said "Not saved".
+13. Saving never overwrites another game, or a file that isn't a saved game.
 
 ## Other rules
 - Suspicion never catches her in a word. It only makes that proofreader more watchful.
@@ -49,8 +54,18 @@ None.
   long ends in an ellipsis.
 - The help and the ending wrap between words, at 76 columns at most. They open at their top, and
   scroll a row at a time, stopping at each end. The bottom row says what Enter does, and which ways
-  there's more.
-- Nothing is saved, so quitting asks first.
+  there's more. "Not saved" or "Saved in" goes below that, and `s` tries a failed save again there.
+- Quitting asks first. It only says that the game is saved if the file still holds it. `y` after a
+  failed save, and Ctrl-C, don't print how to carry on.
+- A change is anything that's saved, which includes the hints and why a move was refused.
+- Only the help that a carried-on game opens with says "carry on". Later it says "play", as ever.
+- If the first `s` fails, each later change tries again to make a new file.
+- If a kept game's file has gone, the next save makes it again. If anything else has changed or
+  replaced it, it's left alone, and the game is "Not saved" until that's put back or moved away.
+- A FILE that can't be written is refused, as one that can't be read is. If FILE is a symbolic link,
+  the game is kept in the file that it leads to.
+- With a saved game, a `--words` that can't be read is refused. One that's accepted doesn't change
+  the help's count.
 - In the help's count of a user's list, "used" is the different playable words, and "left out" is
   every nonempty entry that isn't playable, repeats included. Only the ASCII comma separates words.
 - A word list that can't be read or used ends the program with exit code 2. So does one that
