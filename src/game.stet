@@ -9,6 +9,15 @@ import ./words { WordList }
 // `turns` and `suspicions` cover the streets that she has finished, as she finally played them.
 pub data Tally { turns: Int = 0, suspicions: Int = 0, catches: Int = 0 }
 
+// All that she has done in a city. With its seed and its words, this is the whole of a game.
+pub data Progress {
+  street: Street,
+  moves: List<Move>,
+  abandoned: List<Frozen<List<Move>>>,
+  refusal: Refusal?,
+  tally: Tally,
+}
+
 pub type Game {
   pub readonly list: Frozen<WordList>,
   pub readonly seed: Int,
@@ -129,19 +138,53 @@ pub fn Game.enter_next_street(edit self) {
   @refusal = none
 }
 
+pub fn Game.progress(self) -> Progress {
+  Progress {
+    street: @street,
+    moves: @moves,
+    abandoned: @abandoned,
+    refusal: @refusal,
+    tally: @tally,
+  }
+}
+
+// Returns this city with that progress, or none if it has a move that can't be made here.
+pub fn Game.with_progress(self, take progress: Progress) -> Game? {
+  Progress { street, moves, abandoned, refusal, tally } = take progress
+  start = @levels[Int(street)].start
+  if abandoned.any(earlier => replayed(start, earlier.value, @list) is none) { return none }
+  scene = try replayed(start, moves, @list)
+  Game {
+    list: @list,
+    seed: @seed,
+    levels: @levels,
+    street,
+    scene,
+    moves,
+    abandoned,
+    refusal,
+    tally,
+  }
+}
+
 // Puts the street as it was after those moves.
 fn Game.return_to(edit self, take moves: List<Move>) {
-  spec start = @level().start
-  var current = copy @level().start
-  for turn, move in moves {
-    invariant plan.played(start, moves[..turn], @list) is some(so_far)
-      and identical(so_far, current)
-
-    prove identical(plan.played(start, moves[..turn + 1], @list), current.after(move, @list))
-    current.play(move, @list) catch _ { panic("this move was accepted before") }
-  }
-
-  @scene = current
+  @scene = replayed(@level().start, moves, @list) else panic("these moves were accepted before")
   @moves = moves
   @refusal = none
+}
+
+// Returns none if one of the moves is refused.
+fn replayed(start: Scene, moves: [Move], list: WordList) -> Scene? {
+  claim if result is not none { identical(result, plan.played(start, moves, list)) }
+
+  var current = copy start
+  for turn, move in moves {
+    invariant plan.played(start, moves[..turn], list) is some(so_far) and identical(so_far, current)
+
+    prove identical(plan.played(start, moves[..turn + 1], list), current.after(move, list))
+    current.play(move, list) catch _ { return none }
+  }
+
+  current
 }

@@ -112,3 +112,25 @@ test "whatever she does, taking back goes through every scene that she has had o
     expect game.tally.catches == catches
   }
 }
+
+test "a city that's given a game's progress is that game, whatever she has done" (seed: u32) {
+  moves: List<Move> = [:wait, :wear(:a), :wear(:o)] + Direction.all.map(way => Move.step(way))
+  var game = crowded_game(), rng = random.new(seed)
+  for _ in 0..200 {
+    match rng.below(10) {
+      0 => game.restart_street()
+      1 => game.take_back()
+      2 => game.enter_next_street()
+      else => game.play(moves[rng.below(moves.size)])
+    }
+
+    expect crowded_game().with_progress(game.progress()) == game
+  }
+}
+
+test "progress with a move that can't be made is refused, even one that a restart set aside" {
+  game = crowded_game()
+  moves: List<Move> = [:wear(:u)]
+  expect game.with_progress(Progress { ..game.progress(), moves }) is none
+  expect game.with_progress(Progress { ..game.progress(), abandoned: [Frozen.of(moves)] }) is none
+}
