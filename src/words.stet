@@ -52,6 +52,24 @@ pub fn WordList.parse(text: [u8]) -> WordList {
   WordList { all, left_out, by_vowel }
 }
 
+// Returns the playable words, in an order that doesn't depend on how they were given.
+pub fn WordList.spelled_out(self) -> List<u8> {
+  var text = List<u8>()
+  for group in @by_vowel {
+    for word in group {
+      text.extend(word)
+      text.push(' ')
+    }
+  }
+
+  text
+}
+
+// Returns the list that was spelled out as `text`.
+pub fn WordList.restored(text: [u8], left_out: Int) -> WordList {
+  WordList { ..WordList.parse(text), left_out }
+}
+
 pub fn WordList.with_vowel(self, vowel: Vowel) -> [Word] { @by_vowel[Int(vowel)] }
 
 // She's the only vowel at large, and needs at least one consonant beside her.
