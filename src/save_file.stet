@@ -1,0 +1,118 @@
+// The file that a game is kept in. A lock on it keeps other games out, and ends with the program.
+import file_details
+import io
+import system { Disk }
+import ./saved_game
+
+pub table Conflict | reason: LogLine {
+  in_use           | "another running game is keeping it"
+  name_taken       | "something else has its name"
+  changed          | "something else has changed the file"
+}
+
+// A file that this game has locked, and what it held when the game last read or wrote it.
+type Held { file: io.File, contents: List<u8> }
+
+// `name` is the file as the player knows it. Nothing is held until there's a file.
+pub type SaveFile { pub readonly name: Text, path: Path, held: Held? = none }
+
+// Names a file that's yet to be made. The first save fails if something else has that name.
+pub fn SaveFile.new(path: Path, name: Str) -> SaveFile { SaveFile { path, name } }
+
+// Locks and reads the file, if there is one.
+pub fn SaveFile.open(path: Path, name: Str) -> SaveFile {
+  held = if io.exists(path) { some(hold(path)) } else { none }
+  SaveFile { path, name, held }
+}
+
+pub fn SaveFile.contents(self) -> [u8]? { (try @held).contents }
+
+// Replaces the file in one step, so that it's always whole, or makes it if it's missing.
+pub fn SaveFile.save(edit self, take contents: List<u8>) {
+  // A draft would take the place of a link, and not of the file that it leads to.
+  target = if @held is none { @path } else { file_details.resolve_link(@path) }
+  is_there = io.exists(target)
+  if is_there and @contents() == contents[..] {
+    @check_unchanged()
+  } else {
+    @replace(target, contents, is_there)
+  }
+
+  io.sync_parent(target)
+}
+
+// This is `io.save`, except that the new file is locked before it gets its name. Otherwise another
+// game could start on it in between.
+fn SaveFile.replace(edit self, target: Path, take contents: List<u8>, is_there: Bool) {
+  if is_there and @held is none { fail Conflict.name_taken }
+  name = target.name() else fail io.error(target, :is_folder)
+  folder = match Disk.open_to_change(:path(target)) {
+    :ok(opened) => opened
+    :failed(reason) => fail io.error(target, reason)
+  }
+
+  overwrite: system.Overwrite = if is_there { :writable } else { :nothing }
+  draft = match Disk.draft(folder, name.bytes, overwrite, none) {
+    :ok(opened) => io.File.of(opened, @name)
+    :failed(reason) => fail io.error(target, reason)
+  }
+
+  {
+    lock(draft)
+    draft.add(contents)
+    draft.sync()
+    if is_there { @check_unchanged() }
+    match Disk.publish(draft.handle, even_if_canceled: false, stays_open: true) {
+      :done => {}
+      :failed(reason) => fail io.error(target, reason)
+      else => fail io.error(target, :canceled)
+    }
+  } catch e {
+    // A failing disk may have given it the name even so.
+    if is_at(draft, target) {
+      @held = Held { file: draft, contents }
+    } else {
+      _ = Disk.unlink(draft.handle)  // If this fails too, the next save removes it.
+    }
+
+    fail e
+  }
+
+  @held = Held { file: draft, contents }
+}
+
+// Fails unless the file is this game's last save. A copy that has taken its place will do.
+fn SaveFile.check_unchanged(edit self) {
+  edit held = @held else fail Conflict.name_taken
+  if is_at(held.file, @path) {
+    if io.read(@path) != held.contents { fail Conflict.changed }
+  } else {
+    other = hold(@path)
+    if other.contents != held.contents { fail Conflict.changed }
+    held = other
+  }
+}
+
+fn hold(path: Path) -> Held {
+  saved_game.check_start(start_of(file_details.open_regular_file(path)))
+  file = io.open_to_write(path, create: false)
+  lock(file)
+
+  // If the game that keeps it has just saved, this is the file that it let go of.
+  if not is_at(file, path) { fail Conflict.in_use }
+  Held { contents: file.read_all(), file }
+}
+
+fn start_of(file: io.File) -> List<u8> {
+  var start = List.filled(saved_game.first_line.size, u8(0))
+  start.truncate(file.read_at(0, edit start))
+  start
+}
+
+fn lock(file: io.File) {
+  file.lock(0s) catch io.Error { reason: :busy, .. } { fail Conflict.in_use }
+}
+
+fn is_at(file: io.File, path: Path) -> Bool {
+  io.stat(path) is some(there) and there.is_same_file(file.stat())
+}
