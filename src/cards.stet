@@ -41,10 +41,11 @@ fn two_keys(left: Str, right: Str) -> Paragraph {
   in_parts([plain(left.pad_end(41)), plain(right)])
 }
 
-pub fn how_to_play(list: WordList, is_users_list: Bool) -> Card {
+pub fn how_to_play(list: WordList, is_users_list: Bool, is_carried_on: Bool) -> Card {
   var paragraphs: List<Paragraph> = [in_parts([bold("A   V O W E L   A T   L A R G E")]), blank]
   if is_users_list { paragraphs += list_report(list) }
-  Card { paragraphs: paragraphs + rules(), prompt: "Press Enter to play." }
+  prompt = if is_carried_on { "Press Enter to carry on." } else { "Press Enter to play." }
+  Card { paragraphs: paragraphs + rules(), prompt }
 }
 
 fn list_report(list: WordList) -> List<Paragraph> {

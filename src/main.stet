@@ -1,4 +1,4 @@
-// vowel [--words FILE] [--seed N]
+// vowel [--words FILE] [--seed N] [--save FILE]
 //
 // A Vowel at Large: sneak a lone vowel past the proofreaders by hiding in words.
 import cli
@@ -8,6 +8,9 @@ import screen_io { ScreenIo }
 import terminal
 import extra/term_ui as ui
 import ./game { Game }
+import ./keeper { Kept }
+import ./save_file { SaveFile }
+import ./saved_game
 import ./view { App }
 import ./words { WordList }
 
@@ -15,9 +18,12 @@ import ./words { WordList }
 data Options {
   words: cli.File?,  // hide in the words from this file, in place of the game's own
   seed: Int?,        // build the same city as before
+  save: cli.File?,   // keep the game in this file, or carry on with the one that's there
 }
 
-Options is cli.Cli { words as "-w --words FILE", seed as "-s --seed N" }
+Options is cli.Cli {
+  words as "-w --words FILE", seed as "-s --seed N", save as "--save FILE"
+}
 
 // A seed is shown on the screen, so a fresh one is kept short enough to type.
 const fresh_seeds = 1_000_000
@@ -59,14 +65,16 @@ fn seeds_to_try(given: Int?) -> List<Int> {
   }
 }
 
-fn main() -> u8 {
-  options = cli.read<Options>("vowel") catch e { return cli.report(e) }
+// Why the program won't start.
+data Refused { message: LogLine }
+
+fn new_game(options: Options) -> App {
   list = load_words(options.words) catch e {
-    return io.report(2, "vowel: can't read the word list: {e}")
+    fail Refused { message: "can't read the word list: {e}" }
   }
 
   if list.with_vowel(:a).is_empty() {
-    return io.report(2, "vowel: the word list needs a word whose only vowel is A, such as cat")
+    fail Refused { message: "the word list needs a word whose only vowel is A, such as cat" }
   }
 
   game = Game.new(list, seeds_to_try(options.seed)) catch _ {
@@ -76,10 +84,68 @@ fn main() -> u8 {
       ": add some short ones"
     }
 
-    return io.report(2, "vowel: can't build streets around these words{advice}")
+    fail Refused { message: "can't build streets around these words{advice}" }
   }
 
-  var app = App { game, is_users_list: options.words is not none }
+  App { game, is_users_list: options.words is not none }
+}
+
+// Refuses a --seed or a --words that isn't the saved game's own.
+fn check_options(options: Options, game: Game, name: Str) {
+  var has_other_words = false
+  if options.words is not none {
+    list = load_words(options.words) catch e {
+      fail Refused { message: "can't carry on from {name}: can't read the word list: {e}" }
+    }
+
+    has_other_words = list.all != game.list.all
+  }
+
+  has_other_seed = options.seed is some(seed) and seed != game.seed
+  difference: LogLine = match (has_other_seed, has_other_words) {
+    (false, false) => return
+    (true, false) => "its seed is {game.seed}, which differs from --seed"
+    (false, true) => "its words differ from those of --words"
+    (true, true) => "its seed is {game.seed}, and both --seed and --words differ from its own"
+  }
+
+  fail Refused { message: "can't carry on from {name}: {difference}" }
+}
+
+// Carries on the game that's in the file, or else starts a new one and saves it there.
+fn kept_game(options: Options, given: cli.File) -> App {
+  name = given.text()
+  var file = save_file.explained(() => SaveFile.open(given.path(), name)) catch e {
+    fail Refused { message: "can't use {name}: {e.reason}" }
+  }
+
+  var app = if file.contents() is some(contents) {
+    saved = saved_game.decode(contents) catch e {
+      fail Refused { message: "can't use {name}: {e.reason}" }
+    }
+
+    check_options(options, saved.game, name)
+    App { ..App.of(saved), is_carried_on: true }
+  } else {
+    fresh = new_game(options)
+    save_file.explained(() => file.save(saved_game.encode(fresh.to_save()))) catch e {
+      fail Refused { message: "can't make {name}: {e.reason}" }
+    }
+
+    fresh
+  }
+
+  app.keeping = :saved(name)
+  Kept.give_back(file)
+  app
+}
+
+fn opening_game(options: Options) -> App {
+  if options.save is some(file) { kept_game(options, file) } else { new_game(options) }
+}
+
+fn play(options: Options) -> u8 {
+  var app = opening_game(options) catch e { return io.report(2, "vowel: {e.message}") }
   ending = run_on_screen(edit app) catch e {
     return io.report(1, "vowel: can't use the terminal: {e}")
   }
@@ -88,4 +154,9 @@ fn main() -> u8 {
     :quit => 0
     :interrupted => 130  // as a shell reports Ctrl-C
   }
+}
+
+fn main() -> u8 {
+  options = cli.read<Options>("vowel") catch e { return cli.report(e) }
+  with Kept = keeper.Slot {} { play(options) }
 }

@@ -2,12 +2,27 @@
 import file_details
 import io
 import system { Disk }
-import ./saved_game
+import ./saved_game { Unusable }
 
 pub table Conflict | reason: LogLine {
   in_use           | "another running game is keeping it"
   name_taken       | "something else has its name"
   changed          | "something else has changed the file"
+}
+
+// Why a file couldn't be opened or saved, in words that don't name it.
+pub data Problem { reason: LogLine }
+
+pub fn explained<T: Owned>(work: fn() -> T fails Conflict | Unusable | io.Error) -> T {
+  work() catch e {
+    reason: LogLine = match e {
+      Conflict(conflict) => conflict.reason
+      Unusable(unusable) => unusable.reason
+      io.Error(error) => "{error.reason}"
+    }
+
+    fail Problem { reason }
+  }
 }
 
 // A file that this game has locked, and what it held when the game last read or wrote it.

@@ -3,6 +3,8 @@ import extra/term_ui as ui
 import extra/tui { Frame, Key, Run, Style }
 import ./cards { Card }
 import ./game { Game }
+import ./keeper { Keeping }
+import ./saved_game { SavedGame }
 import ./scene { Move }
 import ./status_view
 import ./street_view
@@ -21,12 +23,26 @@ pub data App {
   shows_hints: Bool = false,
   // How many rows of the help or the ending have been scrolled off the top.
   scrolled: Int = 0,
+  keeping: Keeping = :not_kept,
+  // A game that's carried on opens at a help that says so.
+  is_carried_on: Bool = false,
 }
+
+pub fn App.of(take saved: SavedGame) -> App {
+  App { game: saved.game, is_users_list: saved.is_users_list, shows_hints: saved.shows_hints }
+}
+
+pub fn App.to_save(self) -> SavedGame {
+  SavedGame { game: @game, is_users_list: @is_users_list, shows_hints: @shows_hints }
+}
+
+fn App.save(edit self) { @keeping = keeper.save(@to_save()) }
 
 // Every page opens at its top.
 fn App.turn_to(edit self, page: Page) {
   @page = page
   @scrolled = 0
+  @is_carried_on = false
 }
 
 // This runs again after every key, so the state only changes inside a handler.
@@ -44,7 +60,8 @@ pub fn show(edit app: App) {
 
   match app.page {
     :help => {
-      show_card(cards.how_to_play(app.game.list, app.is_users_list), edit app.scrolled)
+      help = cards.how_to_play(app.game.list, app.is_users_list, app.is_carried_on)
+      show_card(help, edit app.scrolled)
       on_key(key => {
         match key {
           :enter | :escape | :char('?') => app.turn_to(:street)
@@ -91,6 +108,7 @@ fn street(app: App) {
 
 fn street_keys(edit app: App) {
   on_key(key => {
+    before = (app.game.progress(), app.shows_hints)
     match key {
       :char('q') => app.turn_to(:confirming_quit)
       :char('?') => app.turn_to(:help)
@@ -99,6 +117,11 @@ fn street_keys(edit app: App) {
       :char('r') => app.game.restart_street()
       :enter => app.game.enter_next_street()
       else => app.game.play(move_for(key) else return false)
+    }
+
+    // The screen isn't drawn until this handler has returned.
+    if app.keeping is not :not_kept and before != (app.game.progress(), app.shows_hints) {
+      app.save()
     }
 
     true

@@ -1,0 +1,241 @@
+// Stops games and carries them on, by running the real main on a simulated machine.
+import extra/tui
+import server/scenarios {
+  HostProcess, main_host, read_file, read_file_bytes, remove_file, start_command, wait, write_file,
+}
+import ./city { Street }
+import ./game { Game }
+import ./main
+import ./marks
+import ./grid { Direction }
+import ./scene { Move }
+import ./words { WordList }
+
+with scenarios
+
+fn on_a_machine(scene: fn()) { scenarios.run(main.main, autostart: false, scene) }
+
+fn launch(arguments: Str) -> HostProcess {
+  program = start_command(arguments, has_terminal: true)
+  wait(1s)
+  program
+}
+
+// Types the keys, gives each a tenth of a second, and returns the screen.
+fn press(program: HostProcess, keys: Str) -> Text {
+  program.type_text(keys)
+  wait(100ms * keys.size)
+  var pane = tui.Pane.new(80, 24, 0)
+  _ = pane.push(program.terminal_output().bytes)
+  pane.frame(0).text()
+}
+
+// Kills the program and starts it on that file again, as far as the end of the help.
+fn carry_on(program: HostProcess, file: Str = "g.save") -> HostProcess {
+  program.signal(:kill)
+  again = launch("--save {file}")
+  expect press(again, "").contains("Press Enter to carry on.")
+  _ = press(again, "\r")
+  again
+}
+
+// Returns the message, once it's sure that the screen and the file were left alone.
+fn refusal(file: Str, options: Str = "") -> Text {
+  before = read_file_bytes(file)
+  program = launch("--save {file} {options}")
+  expect program.exit_code() == 2 and read_file_bytes(file) == before
+  expect not program.terminal_output().contains("\x1b")
+  program.terminal_output()
+}
+
+table key_for(move: Move) -> Str {
+  :step(:left)  => "h"
+  :step(:right) => "l"
+  :step(:up)    => "k"
+  :step(:down)  => "j"
+  :wear(vowel)  => vowel.name
+  :wait         => "."
+}
+
+fn keys_for(moves: [Move]) -> Text { moves.map(move => key_for(move)).join("") }
+
+test "a killed game carries on with its hints, and all that could be taken back" {
+  set_time_limit(120s)
+  on_a_machine(() => {
+    first = launch("--seed 11 --save g.save")
+    expect press(first, "").contains("Press Enter to play.")
+      and read_file_bytes("g.save") is not none
+    plain = press(first, "\r.....rl")
+    screen = press(first, "p")
+    expect screen.contains("turn 1 ") and screen != plain
+    second = carry_on(first)
+    expect press(second, "") == screen
+    for turn in [0, 5, 4] { expect press(second, "z").contains("turn {turn} ") }
+  })
+}
+
+test "a game carries on when she's caught, at the gate and at the ending" {
+  set_time_limit(120s)
+  on_a_machine(() => {
+    var program = launch("--seed 11 --save g.save")
+    caught = press(program, "\rkk" + "l".repeat(16))
+    expect caught.contains("turn 18 ") and caught.contains("Caught and deleted!")
+    _ = press(program, "qy")
+    expect program.exit_code() == 0
+    program = carry_on(program)
+    expect press(program, "") == caught and press(program, "z").contains("turn 17 ")
+
+    at_gate = press(program, "rkllljklllljljkllljljkklllll....lllll")
+    expect at_gate.contains("turn 36 ") and at_gate.contains("You slip through the gate.")
+    program = carry_on(program)
+    expect press(program, "z") == at_gate and press(program, "\r").contains("street 2 of 6")
+
+    var ending = ""
+    for street in Street.all[1..] {
+      solution = city.build(street, WordList.built_in(), 11).solution
+      ending = press(program, keys_for(solution) + if street is :margin { "" } else { "\r" })
+    }
+
+    expect ending.contains("caught 1 time,")
+    _ = press(program, "\r")
+    expect program.exit_code() == 0 and not program.terminal_output().contains("To carry on")
+    expect press(launch("--seed 11 --save g.save"), "") == ending
+  })
+}
+
+// Returns keys that let a proofreader see her in CAT and then take her away, and the ones that
+// bring her as far as the step back into his sight as O, and that step.
+fn keys_to_be_suspected(take fresh: Game) -> (Text, Text, Text) {
+  var game = fresh, keys = ""
+  for _ in Street.all {
+    for move in copy game.level().solution {
+      game.play(move)
+      keys.add(key_for(move))
+      if game.scene.worn != :a { continue }
+      for way in Direction.all {
+        var away = copy game
+        away.play(:step(way))
+        away.play(:wear(:o))
+        back = Move.step(way.opposite())
+        if away.scene.turns == game.scene.turns + 2
+            and marks.mark_for(away.scene, back, away.list) is :suspicious(_, _) {
+          return (keys + key_for(:step(way)), "o", key_for(back))
+        }
+      }
+    }
+
+    game.enter_next_street()
+    keys.add("\r")
+  }
+
+  panic("she's never suspected in this city")
+}
+
+test "a proofreader still remembers, stares and sees further in a game that's carried on" {
+  set_time_limit(120s)
+  on_a_machine(() => {
+    write_file("mine.txt", "cat cot")
+    (leaving, disguise, back) = keys_to_be_suspected(Game.new(WordList.parse("cat cot"), [1]))
+    unbroken = launch("--seed 1 --words mine.txt")
+    var stopped = launch("--seed 1 --words mine.txt --save g.save")
+    expect press(stopped, "\r" + leaving) == press(unbroken, "\r" + leaving)
+    stopped = carry_on(stopped)
+    marked = press(stopped, disguise)
+    expect marked.contains("? COT, was CAT") and marked == press(unbroken, disguise)
+    expect press(stopped, back + ".") == press(unbroken, back + ".")
+    stopped = carry_on(stopped)
+    for turn in 1..=8 {
+      screen = press(stopped, "")
+      expect screen.contains("?¶?") == (turn < 4) and screen == press(unbroken, "")
+      for program in [stopped, unbroken] { _ = press(program, ".") }
+    }
+  })
+}
+
+test "a save carries its words, and accepts only its own seed and words" {
+  set_time_limit(120s)
+  on_a_machine(() => {
+    write_file("mine.txt", "cat, hat,pan boat")
+    first = launch("--words mine.txt --seed 3 --save g.save")
+    street = press(first, "\r..")
+    _ = press(first, "qy")
+    remove_file("mine.txt")
+    write_file("moved/g.save", read_file_bytes("g.save") else panic("it wasn't saved"))
+    remove_file("g.save")
+    write_file("same.txt", "PAN HAT CAT")
+    for options in ["", "--seed 3 --words same.txt"] {
+      program = launch("--save moved/g.save {options}")
+      expect press(program, "").contains("Your list: 3 used, 1 left out")
+      expect press(program, "\r") == street and street.contains("turn 2 ")
+      _ = press(program, "qy")
+    }
+
+    write_file("fewer.txt", "cat hat")
+    write_file("more.txt", "cat hat pan dog")
+    for (options, names_seed, names_words) in [
+      ("--seed 4", true, false),
+      ("--seed 4 --words same.txt", true, false),
+      ("--seed 3 --words fewer.txt", false, true),
+      ("--words more.txt", false, true),
+      ("--words mine.txt", false, true),
+      ("--seed 4 --words fewer.txt", true, true),
+    ] {
+      message = refusal("moved/g.save", options)
+      expect message.contains("moved/g.save")
+      expect message.contains("seed") == names_seed and message.contains("word") == names_words
+    }
+  })
+}
+
+test "a file that can't be carried on or made is refused by its name, with the reason" {
+  set_time_limit(120s)
+  on_a_machine(() => {
+    launch("--seed 11 --save g.save").signal(:kill)
+    good = read_file_bytes("g.save") else panic("it wasn't saved")
+    var changed = copy good
+    changed[good.size / 2] ^= 1
+    write_file("changed.save", changed)
+    write_file("cut.save", good[..good.size - 1])
+    write_file("mine.txt", "cat hat")
+    write_file("blank.save", "")
+    write_file("album/photo", "")
+    write_file("secret.save", good)
+    main_host().edit_disk(disk => disk.denied = ["secret.save"])
+    for (file, options, reason) in [
+      ("mine.txt", "", "isn't a saved game"),
+      ("mine.txt", "--words mine.txt", "isn't a saved game"),
+      ("blank.save", "", "empty"),
+      ("album", "", "folder"),
+      ("cut.save", "", "cut short or changed"),
+      ("changed.save", "", "cut short or changed"),
+      ("secret.save", "", "denied"),
+      ("nowhere/g.save", "", "no such file or folder"),
+    ] {
+      message = refusal(file, options)
+      expect message.contains(file) and message.contains(reason)
+    }
+  })
+}
+
+test "a new game that's refused leaves no save" {
+  set_time_limit(120s)
+  on_a_machine(() => {
+    write_file("long.txt", "scratchy strength")
+    expect refusal("new.save", "--words long.txt --seed 49").contains("seed 49: try another seed")
+    expect refusal("new.save", "--words missing.txt").contains("can't read the word list")
+  })
+}
+
+test "of several games that start on one file at once, one plays and the others are refused" {
+  set_time_limit(120s)
+  on_a_machine(() => {
+    if each(false, true) { launch("--seed 11 --save g.save").signal(:kill) }
+    programs = List.filled_by(3, _ => start_command("--seed 11 --save g.save", has_terminal: true))
+    wait(1s)
+    expect programs.count(program => program.exit_code() == 2) == 2
+    player = programs.first_where(program => program.exit_code() is none) else panic("none plays")
+    expect press(player, "\r.").contains("turn 1 ")
+    expect refusal("g.save").contains("another running game is keeping it")
+    expect press(carry_on(player), "").contains("turn 1 ")
+  })
+}
