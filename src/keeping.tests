@@ -1,7 +1,9 @@
 // Stops games and carries them on, by running the real main on a simulated machine.
+import io
 import extra/tui
 import server/scenarios {
-  HostProcess, main_host, read_file, read_file_bytes, remove_file, start_command, wait, write_file,
+  HostProcess, main_host, power_loss, read_file, read_file_bytes, remove_file, start_command, wait,
+  write_file,
 }
 import ./city { Street }
 import ./game { Game }
@@ -28,6 +30,20 @@ fn press(program: HostProcess, keys: Str) -> Text {
   var pane = tui.Pane.new(80, 24, 0)
   _ = pane.push(program.terminal_output().bytes)
   pane.frame(0).text()
+}
+
+fn bottom_row(screen: Str) -> Text { screen.lines()[23].trim() }
+
+// Returns what a program that has quit printed once it had left the screen.
+fn last_words(program: HostProcess) -> Text {
+  expect program.exit_code() == 0
+  var pane = tui.Pane.new(80, 24, 0)
+  _ = pane.push(program.terminal_output().bytes)
+  pane.frame(0).text().trim()
+}
+
+fn rename(from: Path, to: Path) {
+  main_host().run_function(() => io.rename(from, to) catch e { panic("{e}") })
 }
 
 // Kills the program and starts it on that file again, as far as the end of the help.
@@ -80,8 +96,9 @@ test "a game carries on when she's caught, at the gate and at the ending" {
     var program = launch("--seed 11 --save g.save")
     caught = press(program, "\rkk" + "l".repeat(16))
     expect caught.contains("turn 18 ") and caught.contains("Caught and deleted!")
-    _ = press(program, "qy")
-    expect program.exit_code() == 0
+    expect press(program, "q").contains("This game is saved.")
+    _ = press(program, "y")
+    expect last_words(program) == "To carry on, use --save g.save"
     program = carry_on(program)
     expect press(program, "") == caught and press(program, "z").contains("turn 17 ")
 
@@ -98,7 +115,7 @@ test "a game carries on when she's caught, at the gate and at the ending" {
 
     expect ending.contains("caught 1 time,")
     _ = press(program, "\r")
-    expect program.exit_code() == 0 and not program.terminal_output().contains("To carry on")
+    expect last_words(program) == ""
     expect press(launch("--seed 11 --save g.save"), "") == ending
   })
 }
@@ -237,5 +254,58 @@ test "of several games that start on one file at once, one plays and the others 
     expect press(player, "\r.").contains("turn 1 ")
     expect refusal("g.save").contains("another running game is keeping it")
     expect press(carry_on(player), "").contains("turn 1 ")
+  })
+}
+
+test "while its folder is away, a game goes on and says that it isn't saved" {
+  set_time_limit(120s)
+  on_a_machine(() => {
+    write_file("d/other", "")
+    program = launch("--seed 11 --save d/g.save")
+    keys = bottom_row(press(program, "\r"))
+    good = read_file_bytes("d/g.save")
+    expect refusal("d/g.save").contains("d/g.save")
+    rename("d", "e")
+    screen = press(program, ".")
+    expect screen.contains("turn 1 ") and bottom_row(screen) == "Not saved: no such file or folder"
+    expect bottom_row(press(program, "?")) == bottom_row(screen)
+    expect press(program, "q").contains("isn't saved") and press(program, "n") == screen
+    expect read_file_bytes("e/g.save") == good and refusal("e/g.save").contains("another running")
+    rename("e", "d")
+    expect bottom_row(press(program, ".")) == keys
+    expect press(carry_on(program, "d/g.save"), "").contains("turn 2 ")
+  })
+}
+
+test "quitting doesn't call a game saved if its file has been overwritten" {
+  set_time_limit(120s)
+  on_a_machine(() => {
+    program = launch("--seed 11 --save g.save")
+    _ = press(program, each("", "\r."))
+    write_file("g.save", "hello")
+    question = press(program, "q")
+    expect question.contains("will be lost") and bottom_row(question).starts_with("Not saved: ")
+    _ = press(program, "y")
+    expect not last_words(program).contains("To carry on") and read_file("g.save") == "hello"
+  })
+}
+
+test "however a kept game is stopped, it carries on from the last turn that was shown, or later" {
+  set_time_limit(120s)
+  on_a_machine(() => {
+    write_file("mine.txt", "cat")
+    program = launch("--words mine.txt --seed 3 --save g.save")
+    _ = press(program, "\r")
+    var shown = 0
+    simulate(
+      () => for turn in 1..=2 {
+        screen = press(program, ".")
+        if screen.contains("turn {turn} ") and not screen.contains("Not saved") { shown = turn }
+      }
+    )
+
+    power_loss()
+    screen = press(carry_on(program), "")
+    expect [0, 1, 2].any(turn => turn >= shown and screen.contains("turn {turn} "))
   })
 }

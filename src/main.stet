@@ -4,6 +4,7 @@
 import cli
 import error
 import io
+import printf
 import screen_io { ScreenIo }
 import terminal
 import extra/term_ui as ui
@@ -148,6 +149,10 @@ fn play(options: Options) -> u8 {
   var app = opening_game(options) catch e { return io.report(2, "vowel: {e.message}") }
   ending = run_on_screen(edit app) catch e {
     return io.report(1, "vowel: can't use the terminal: {e}")
+  }
+
+  if ending is :quit and app.keeping is :saved(name) and not app.game.is_won() {
+    Console.print("To carry on, use --save {printf.replace_control_chars(name)}")
   }
 
   match ending {

@@ -11,7 +11,7 @@ const strong = Style { bold: true }
 const faint = Style { dim: true }
 const good = Style { color: :green, bold: true }
 const wary = Style { color: :yellow, bold: true }
-const bad = Style { color: :red, bold: true }
+pub const bad = Style { color: :red, bold: true }
 
 // The street's title is left out if it would push the seed off the screen.
 pub fn heading(game: Game, columns: Int) -> List<Run> {

@@ -38,6 +38,20 @@ pub fn App.to_save(self) -> SavedGame {
 
 fn App.save(edit self) { @keeping = keeper.save(@to_save()) }
 
+// A game only counts as saved if its file still holds it, and saving again finds that out.
+fn App.ask_to_quit(edit self) {
+  if @keeping is :saved(_) { @save() }
+  @turn_to(:confirming_quit)
+}
+
+// Returns what the bottom row has to say about saving, on every page.
+fn App.notice(self) -> Run? {
+  match @keeping {
+    :failed(reason) => Run { text: "Not saved: {reason}", style: status_view.bad }
+    :saved(_) | :not_kept => none
+  }
+}
+
 // Every page opens at its top.
 fn App.turn_to(edit self, page: Page) {
   @page = page
@@ -48,7 +62,7 @@ fn App.turn_to(edit self, page: Page) {
 // This runs again after every key, so the state only changes inside a handler.
 pub fn show(edit app: App) {
   if app.game.is_won() {
-    show_card(cards.ending(app.game), edit app.scrolled)
+    show_card(cards.ending(app.game), app.notice(), edit app.scrolled)
     on_key(key => {
       if key is not :enter | :char('q') { return false }
       ui.quit()
@@ -61,11 +75,11 @@ pub fn show(edit app: App) {
   match app.page {
     :help => {
       help = cards.how_to_play(app.game.list, app.is_users_list, app.is_carried_on)
-      show_card(help, edit app.scrolled)
+      show_card(help, app.notice(), edit app.scrolled)
       on_key(key => {
         match key {
           :enter | :escape | :char('?') => app.turn_to(:street)
-          :char('q') => app.turn_to(:confirming_quit)
+          :char('q') => app.ask_to_quit()
           else => return false
         }
 
@@ -76,11 +90,11 @@ pub fn show(edit app: App) {
       street(app)
       street_keys(edit app)
     }
-    // Nothing is saved, and q is next to a.
+    // This asks even if all is saved, since q is next to a.
     :confirming_quit => {
       street(app)
       ui.dialog("quit", "Leave the city?", () => {
-        ui.text("This game will be lost. Press y to quit, or n to stay.")
+        ui.text("{on_quitting(app.keeping)} Press y to quit, or n to stay.")
         on_key(key => {
           match key {
             :char('y') => ui.quit()
@@ -95,6 +109,12 @@ pub fn show(edit app: App) {
   }
 }
 
+table on_quitting(keeping: Keeping) -> Str {
+  :saved(_)  => "This game is saved."
+  :failed(_) => "This game will be lost, as it isn't saved."
+  :not_kept  => "This game will be lost."
+}
+
 fn street(app: App) {
   game = app.game
   hints = if app.shows_hints { game.level().hints } else { Map() }
@@ -103,14 +123,14 @@ fn street(app: App) {
   centered([status_view.message(game)])
   fitted(columns => status_view.step_marks(game.scene, game.list, columns))
   fitted(columns => status_view.disguise_marks(game.scene, game.list, columns))
-  centered([Run { text: key_line, style: Style { dim: true } }])
+  centered([app.notice() else Run { text: key_line, style: Style { dim: true } }])
 }
 
 fn street_keys(edit app: App) {
   on_key(key => {
     before = (app.game.progress(), app.shows_hints)
     match key {
-      :char('q') => app.turn_to(:confirming_quit)
+      :char('q') => app.ask_to_quit()
       :char('?') => app.turn_to(:help)
       :char('z') | :backspace => app.game.take_back()
       :char('p') => app.shows_hints = not app.shows_hints
@@ -139,11 +159,11 @@ fn on_key(handle: fn(Key) -> Bool) {
 }
 
 // Draws the card as one block, in the middle of the screen if it fits, and otherwise scrolls it.
-// Its prompt is always on the bottom row.
-fn show_card(card: Card, edit scrolled: Int) {
+// Its prompt is always at the bottom, with only a notice below it.
+fn show_card(card: Card, notice: Run?, edit scrolled: Int) {
   ui.with_size((columns, screen_rows) => {
     rows = card.paragraphs.flat_map(paragraph => paragraph.rows(min(columns, widest_card)))
-    room = max(screen_rows - 1, 0)
+    room = max(screen_rows - (if notice is none { 1 } else { 2 }), 0)
     furthest = max(rows.size - room, 0)
     first = min(scrolled, furthest)  // The screen may have grown since she scrolled.
     on_key(key => {
@@ -164,6 +184,7 @@ fn show_card(card: Card, edit scrolled: Int) {
 
     more = scroll_hint(first > 0, first < furthest)
     centered([Run { text: card.prompt, style: Style { bold: true } }, Run { text: more }])
+    if notice is some(run) { centered([run]) }
   })
 }
 
