@@ -39,7 +39,7 @@ test "all of the help can be read on a small screen" {
   expect help == Player((80, 24)).read_on()
   expect help.contains("he stops to look all around, and from then on he sees further.")
   expect help.contains("* hidden ? hidden, but he'll be suspicious x caught")
-  expect help.ends_with("p pencil in hints q quit")
+  expect help.ends_with("p pencil in hints q quit s save the game")
 }
 
 test "the ending's tally, verdict and seed can be read on a small screen" {
@@ -48,6 +48,17 @@ test "the ending's tally, verdict and seed can be read on a small screen" {
   ending = player.read_on()
   expect ending.contains("after 6 turns. You were caught 0 times, and raised suspicion 0 times.")
   expect ending.contains("verdict: clean copy.") and ending.ends_with("use --seed 123456.")
+}
+
+test "a failed save is on the bottom row of each card, and hides none of it" {
+  (size, keys) = (each((80, 24), (38, 8)), each("", winning_keys[..]))
+  var usual = Player(size), unsaved = Player((size.0, size.1 + 1))
+  _ = (usual.press(keys), unsaved.press(keys))
+  unsaved.app.keeping = :failed("no room")
+  for _ in 0..50 {
+    expect unsaved.press("j").map(row => "{row.trim()}")
+      == usual.press("j").map(row => "{row.trim()}") + ["Not saved: no room"]
+  }
 }
 
 test "scrolling stops at each end, so that one key turns it back" {

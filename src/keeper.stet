@@ -1,5 +1,5 @@
 // Saves the game for the view, which can't own a file, since its state is copied at each key.
-import ./save_file { SaveFile }
+import ./save_file { Problem, SaveFile }
 import ./saved_game { SavedGame }
 
 // How the latest save went.
@@ -14,16 +14,32 @@ pub fn Slot.lend(edit self) -> SaveFile? { @file.take() }
 
 pub fn Slot.give_back(edit self, take file: SaveFile) { @file = file }
 
+// Saves to the game's file. If it has none yet, this makes one under the first free name.
 pub fn save(saved: SavedGame) -> Keeping {
   contents = saved_game.encode(saved)
-  var file = Kept.lend() else return :not_kept
-  var keeping = Keeping.saved(file.name)
+  var number = 1
+  var file = Kept.lend() else numbered_file(saved.game.seed, number)
+  loop {
+    problem = try_saving(edit file, contents)
+    keeping: Keeping = if problem is some(it) { :failed("{it.reason}") } else { :saved(file.name) }
+    if file.contents() is not none {
+      Kept.give_back(file)
+      return keeping
+    }
 
-  // A signal doesn't cut a save short.
-  as_cleanup(() => save_file.explained(() => file.save(contents))) catch e {
-    keeping = :failed("{e.reason}")
+    if problem?.is_name_taken != true { return keeping }
+    number += 1
+    file = numbered_file(saved.game.seed, number)
   }
+}
 
-  Kept.give_back(file)
-  keeping
+fn numbered_file(seed: Int, number: Int) -> SaveFile {
+  suffix = if number == 1 { "" } else { "-{number}" }
+  SaveFile.new("./vowel-{seed}{suffix}.save", "vowel-{seed}{suffix}.save")
+}
+
+// A signal doesn't cut a save short.
+fn try_saving(edit file: SaveFile, contents: [u8]) -> Problem? {
+  as_cleanup(() => save_file.explained(() => file.save(contents))) catch problem { return problem }
+  none
 }

@@ -2,8 +2,8 @@
 import io
 import extra/tui
 import server/scenarios {
-  HostProcess, main_host, power_loss, read_file, read_file_bytes, remove_file, start_command, wait,
-  write_file,
+  HostProcess, main_host, power_loss, read_file, read_file_bytes, remove_file, set_disk_fault,
+  start_command, wait, write_file,
 }
 import ./city { Street }
 import ./game { Game }
@@ -270,6 +270,7 @@ test "while its folder is away, a game goes on and says that it isn't saved" {
     expect screen.contains("turn 1 ") and bottom_row(screen) == "Not saved: no such file or folder"
     expect bottom_row(press(program, "?")) == bottom_row(screen)
     expect press(program, "q").contains("isn't saved") and press(program, "n") == screen
+    expect press(program, "q").contains("Press s to save") and press(program, "s") == screen
     expect read_file_bytes("e/g.save") == good and refusal("e/g.save").contains("another running")
     rename("e", "d")
     expect bottom_row(press(program, ".")) == keys
@@ -307,5 +308,94 @@ test "however a kept game is stopped, it carries on from the last turn that was 
     power_loss()
     screen = press(carry_on(program), "")
     expect [0, 1, 2].any(turn => turn >= shown and screen.contains("turn {turn} "))
+  })
+}
+
+fn names_here() -> List<Text> {
+  main_host().run_function(() => io.list_names(".") catch e { panic("{e}") })
+}
+
+test "s keeps a game under the first free name, and from then on in that file" {
+  set_time_limit(120s)
+  on_a_machine(() => {
+    write_file("vowel-11.save", "hello")
+    before = names_here()
+    first = launch("--seed 11")
+    keys = bottom_row(press(first, "s\r.."))
+    expect names_here() == before
+    screen = press(first, "S")
+    expect screen.contains("turn 2 ") and bottom_row(screen) == "Saved in vowel-11-2.save"
+    expect bottom_row(press(first, ".")) == keys
+    expect bottom_row(press(first, "s")) == "Saved in vowel-11-2.save"
+    _ = press(first, ".")
+    first.signal(:term)
+    wait(1s)
+    expect press(carry_on(first, "vowel-11-2.save"), "").contains("turn 4 ")
+    expect read_file("vowel-11.save") == "hello" and names_here().size == before.size + 1
+
+    second = launch("--seed 11")
+    expect press(second, "\r.q").contains("This game will be lost.")
+    _ = press(second, "s")
+    expect last_words(second) == "To carry on, use --save vowel-11-3.save"
+    expect press(carry_on(second, "vowel-11-3.save"), "").contains("turn 1 ")
+  })
+}
+
+test "any key ends Saved in, and still does what it would have done" {
+  set_time_limit(120s)
+  on_a_machine(() => {
+    (asked, unasked) = (launch("--seed 11 --save a.save"), launch("--seed 11 --save b.save"))
+    expect press(asked, "\r") == press(unasked, "\r")
+    for keys in [".", "x", "\x01", "z", "p", "qn", "?\r", "q"] {
+      expect bottom_row(press(asked, "s")) == "Saved in a.save"
+      expect press(asked, keys) == press(unasked, keys)
+    }
+  })
+}
+
+test "games that press s at once each get a file of their own" {
+  set_time_limit(120s)
+  on_a_machine(() => {
+    programs = List.filled_by(3, _ => launch("--seed 11"))
+    for turns, program in programs { _ = press(program, "\r" + ".".repeat(turns)) }
+    for program in programs { program.type_text("s") }
+    wait(1s)
+    names = programs.map(program => "{bottom_row(press(program, "")).trim_prefix("Saved in ")}")
+    expect names.sorted() == ["vowel-11-2.save", "vowel-11-3.save", "vowel-11.save"]
+    for turns, program in programs {
+      expect press(carry_on(program, names[turns]), "").contains("turn {turns} ")
+    }
+  })
+}
+
+test "if the first s fails, the next change or s tries again" {
+  set_time_limit(120s)
+  on_a_machine(() => {
+    program = launch("--seed 11")
+    set_disk_fault(:full)
+    expect bottom_row(press(program, "\rs")).starts_with("Not saved: ")
+    set_disk_fault(:ok)
+    expect bottom_row(press(program, "x")).starts_with("Not saved: ")
+    expect not press(program, each(".", "s", "?s")).contains("Not saved")
+    _ = press(program, "qy")
+    expect last_words(program) == "To carry on, use --save vowel-11.save"
+  })
+}
+
+test "the ending says if the winning move wasn't saved, and s tries again" {
+  set_time_limit(120s)
+  on_a_machine(() => {
+    solutions = Street.all.map(street => city.build(street, WordList.built_in(), 11).solution)
+    keys = solutions.map(moves => keys_for(moves)).join("\r")
+    program = launch("--seed 11 --save g.save")
+    _ = press(program, "\r" + keys[..keys.size - 1])
+    set_disk_fault(:full)
+    ending = press(program, keys[keys.size - 1..])
+    expect ending.contains("Press Enter to leave.")
+      and bottom_row(ending).starts_with("Not saved: ")
+    set_disk_fault(:ok)
+    expect bottom_row(press(program, "s")) == "Saved in g.save"
+    program.signal(:kill)
+    expect press(launch("--save g.save"), "").contains("clean copy.")
   })
 }

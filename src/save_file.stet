@@ -11,7 +11,7 @@ pub table Conflict | reason: LogLine {
 }
 
 // Why a file couldn't be opened or saved, in words that don't name it.
-pub data Problem { reason: LogLine }
+pub data Problem { reason: LogLine, is_name_taken: Bool }
 
 pub fn explained<T: Owned>(work: fn() -> T fails Conflict | Unusable | io.Error) -> T {
   work() catch e {
@@ -21,7 +21,7 @@ pub fn explained<T: Owned>(work: fn() -> T fails Conflict | Unusable | io.Error)
       io.Error(error) => "{error.reason}"
     }
 
-    fail Problem { reason }
+    fail Problem { reason, is_name_taken: e is Conflict(:name_taken) }
   }
 }
 
@@ -45,7 +45,8 @@ pub fn SaveFile.contents(self) -> [u8]? { (try @held).contents }
 // Replaces the file in one step, so that it's always whole, or makes it if it's missing.
 pub fn SaveFile.save(edit self, take contents: List<u8>) {
   // A draft would take the place of a link, and not of the file that it leads to.
-  target = if @held is none { @path } else { file_details.resolve_link(@path) }
+  follows_link = @held is not none and io.stat_no_follow(@path)?.kind == :link
+  target = if follows_link { file_details.resolve_link(@path) } else { @path }
   is_there = io.exists(target)
   if is_there and @contents() == contents[..] {
     @check_unchanged()
@@ -69,6 +70,7 @@ fn SaveFile.replace(edit self, target: Path, take contents: List<u8>, is_there: 
   overwrite: system.Overwrite = if is_there { :writable } else { :nothing }
   draft = match Disk.draft(folder, name.bytes, overwrite, none) {
     :ok(opened) => io.File.of(opened, @name)
+    :failed(:exists | :busy) if not is_there => fail Conflict.name_taken
     :failed(reason) => fail io.error(target, reason)
   }
 
@@ -79,6 +81,7 @@ fn SaveFile.replace(edit self, target: Path, take contents: List<u8>, is_there: 
     if is_there { @check_unchanged() }
     match Disk.publish(draft.handle, even_if_canceled: false, stays_open: true) {
       :done => {}
+      :failed(:exists) => fail Conflict.name_taken
       :failed(reason) => fail io.error(target, reason)
       else => fail io.error(target, :canceled)
     }

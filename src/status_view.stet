@@ -9,7 +9,7 @@ import ./words { Vowel, WordList }
 
 const strong = Style { bold: true }
 const faint = Style { dim: true }
-const good = Style { color: :green, bold: true }
+pub const good = Style { color: :green, bold: true }
 const wary = Style { color: :yellow, bold: true }
 pub const bad = Style { color: :red, bold: true }
 

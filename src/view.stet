@@ -24,6 +24,8 @@ pub data App {
   // How many rows of the help or the ending have been scrolled off the top.
   scrolled: Int = 0,
   keeping: Keeping = :not_kept,
+  // She has just pressed s, so the bottom row says where the game went.
+  has_asked_to_save: Bool = false,
   // A game that's carried on opens at a help that says so.
   is_carried_on: Bool = false,
 }
@@ -38,6 +40,11 @@ pub fn App.to_save(self) -> SavedGame {
 
 fn App.save(edit self) { @keeping = keeper.save(@to_save()) }
 
+fn App.save_on_request(edit self) {
+  @save()
+  @has_asked_to_save = true
+}
+
 // A game only counts as saved if its file still holds it, and saving again finds that out.
 fn App.ask_to_quit(edit self) {
   if @keeping is :saved(_) { @save() }
@@ -48,6 +55,7 @@ fn App.ask_to_quit(edit self) {
 fn App.notice(self) -> Run? {
   match @keeping {
     :failed(reason) => Run { text: "Not saved: {reason}", style: status_view.bad }
+    :saved(name) if @has_asked_to_save => Run { text: "Saved in {name}", style: status_view.good }
     :saved(_) | :not_kept => none
   }
 }
@@ -61,11 +69,24 @@ fn App.turn_to(edit self, page: Page) {
 
 // This runs again after every key, so the state only changes inside a handler.
 pub fn show(edit app: App) {
+  // Any key at all ends "Saved in", and then goes on to its own handler. It would be lost on the
+  // way if this one went when it had run, so this is here for as long as the game is kept.
+  if app.keeping is not :not_kept {
+    ui.intercept_keys(_ => {
+      app.has_asked_to_save = false
+      false
+    })
+  }
+
   if app.game.is_won() {
     show_card(cards.ending(app.game), app.notice(), edit app.scrolled)
     on_key(key => {
-      if key is not :enter | :char('q') { return false }
-      ui.quit()
+      match key {
+        :enter | :char('q') => ui.quit()
+        :char('s') if app.keeping is :failed(_) => app.save_on_request()
+        else => return false
+      }
+
       true
     })
 
@@ -80,6 +101,7 @@ pub fn show(edit app: App) {
         match key {
           :enter | :escape | :char('?') => app.turn_to(:street)
           :char('q') => app.ask_to_quit()
+          :char('s') if app.keeping is :failed(_) => app.save_on_request()
           else => return false
         }
 
@@ -95,9 +117,14 @@ pub fn show(edit app: App) {
       street(app)
       ui.dialog("quit", "Leave the city?", () => {
         ui.text("{on_quitting(app.keeping)} Press y to quit, or n to stay.")
+        if app.keeping is not :saved(_) { ui.text("Press s to save it and then quit.") }
         on_key(key => {
           match key {
             :char('y') => ui.quit()
+            :char('s') => {
+              app.save()
+              if app.keeping is :saved(_) { ui.quit() } else { app.turn_to(:street) }
+            }
             :char('n') | :escape => app.turn_to(:street)
             else => return false
           }
@@ -135,6 +162,7 @@ fn street_keys(edit app: App) {
       :char('z') | :backspace => app.game.take_back()
       :char('p') => app.shows_hints = not app.shows_hints
       :char('r') => app.game.restart_street()
+      :char('s') => app.save_on_request()
       :enter => app.game.enter_next_street()
       else => app.game.play(move_for(key) else return false)
     }

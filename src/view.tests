@@ -1,7 +1,9 @@
 // A Session runs the view with no terminal.
+import system { FakeDisk }
 import ./city { Level, Street }
 import ./drawings { drawn }
 import ./grid { Spot }
+import ./keeper { Kept }
 import ./words { WordList }
 
 // Plays a game whose streets are all this drawing. Returns the screen, and whether it has quit.
@@ -11,7 +13,10 @@ fn played(rows: [Str], keys: Str, size: (Int, Int)) -> (Frame, Bool) {
   game = Game.of_levels(levels, WordList.parse("cat cot dog"), 123456)
   var app = App { game, page: :street }, session = ui.Session.new(size)
   session.send_keys(keys)
-  frame = session.render((edit provider) => with ui.View = edit provider { show(edit app) })
+  frame = with Kept = keeper.Slot {}, Fs, Disk, FileInfo, FileControl = FakeDisk.new() {
+    session.render((edit provider) => with ui.View = edit provider { show(edit app) })
+  }
+
   (frame, session.has_quit())
 }
 
@@ -113,6 +118,20 @@ test "? shows the whole of the help, during which keys don't move her" {
 test "q asks first, and n goes back to the street" {
   expect screen_after(["@..."], "q").contains("Leave the city?")
   expect screen_after(["@..."], "qlnl").contains("turn 1")
+}
+
+test "the whole question on quitting shows on a small screen" {
+  (keys, question) = each(
+    (
+      "q",
+      "This game will be lost. Press y to quit, or n to stay. Press s to save it and then quit.",
+    ),
+    ("sq", "This game is saved. Press y to quit, or n to stay."),
+  )
+
+  inside =
+    screen_after(["@..."], keys, (38, 8)).lines().filter_map(row => row.split_text("│").get(1))
+  expect inside.join(" ").words().list().join(" ") == question
 }
 
 test "? also closes the help, and q there asks first" {
