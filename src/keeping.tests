@@ -223,6 +223,7 @@ test "a file that can't be carried on or made is refused by its name, with the r
       ("mine.txt", "--words mine.txt", "isn't a saved game"),
       ("blank.save", "", "empty"),
       ("album", "", "folder"),
+      ("new/", "", "folder"),
       ("cut.save", "", "cut short or changed"),
       ("changed.save", "", "cut short or changed"),
       ("secret.save", "", "denied"),

@@ -61,6 +61,7 @@ pub fn SaveFile.save(edit self, take contents: List<u8>) {
 // game could start on it in between.
 fn SaveFile.replace(edit self, target: Path, take contents: List<u8>, is_there: Bool) {
   if is_there and @held is none { fail Conflict.name_taken }
+  if target.display().ends_with("/") { fail io.error(target, :is_folder) }
   name = target.name() else fail io.error(target, :is_folder)
   folder = match Disk.open_to_change(:path(target)) {
     :ok(opened) => opened
