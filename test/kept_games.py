@@ -1,0 +1,140 @@
+#!/usr/bin/env python3
+"""Keeps games on a real disk: with real locks, kills and links, and with a long list."""
+import fcntl
+import itertools
+import os
+import pty
+import re
+import select
+import statistics
+import struct
+import subprocess
+import termios
+import time
+
+
+class Game:
+    """The built program, on a terminal of its own."""
+
+    def __init__(self, *arguments):
+        self.terminal, child_end = pty.openpty()
+        fcntl.ioctl(self.terminal, termios.TIOCSWINSZ, struct.pack("HHHH", 24, 80, 0, 0))
+        self.output = b""
+        self.process = subprocess.Popen(
+            [os.environ["PROGRAM"], *arguments],
+            stdin=child_end,
+            stdout=child_end,
+            stderr=child_end,
+            env={**os.environ, "TERM": "xterm-256color"},
+        )
+        os.close(child_end)
+
+    def __enter__(self):
+        return self
+
+    def __exit__(self, *_):
+        self.process.kill()
+        self.process.wait()
+        os.close(self.terminal)
+
+    def screen(self):
+        rows, row, column = [[" "] * 80 for _ in range(24)], 0, 0
+        pieces = re.findall(r"\x1b\[([?\d;]*)(.)|([^\x1b]+)", self.output.decode(errors="ignore"))
+        for numbers, command, text in pieces:
+            if command == "H":
+                row, column = (int(number) - 1 for number in (numbers or "1;1").split(";"))
+            elif command == "K":
+                rows[row][column:] = " " * (80 - column)
+            rows[row][column : column + len(text)] = text
+            column += len(text)
+        return "\n".join("".join(cells) for cells in rows)
+
+    def press(self, keys, expected):
+        """Types the keys, and returns how long it took for the screen to show the text."""
+        start = time.monotonic()
+        os.write(self.terminal, keys.encode())
+        while True:
+            assert select.select([self.terminal], [], [], 60)[0], f"no {expected}: {self.screen()}"
+            self.output += os.read(self.terminal, 65536)
+            taken = time.monotonic() - start
+            if expected in self.screen():
+                return taken
+
+
+def refusal(file):
+    done = subprocess.run([os.environ["PROGRAM"], "--save", file], capture_output=True, timeout=60)
+    assert done.returncode == 2 and not done.stdout and file.encode() in done.stderr, done
+    return done.stderr.decode()
+
+
+def carries_on(file, expected):
+    with Game("--save", file) as game:
+        game.press("", "Press Enter to carry on.")
+        game.press("\r", expected)
+
+
+def a_folder_that_is_renamed():
+    os.mkdir("d")
+    with Game("--seed", "11", "--save", os.path.abspath("d/g.save")) as game:
+        game.press("", "Press Enter to play.")
+        game.press("\r", "turn 0 ")
+        os.rename("d", "e")
+        game.press(".", "Not saved: no such file or folder")
+        game.press("q", "isn't saved")
+        os.rename("e", "d")
+        game.press("n.", "? help")
+    carries_on("d/g.save", "turn 2 ")
+    assert os.listdir("d") == ["g.save"]
+
+
+def other_kinds_of_file():
+    os.symlink("d/g.save", "link")
+    with Game("--save", "link") as game:
+        game.press("", "Press Enter to carry on.")
+        game.press("\r.", "turn 3 ")
+        assert "another running game" in refusal("d/g.save")
+    carries_on("d/g.save", "turn 3 ")
+    os.mkfifo("pipe")
+    os.symlink("nothing", "dangling")
+    for file in ["pipe", "dangling", "d", "/dev/null", "nowhere/g.save"]:
+        refusal(file)
+    assert os.path.islink("link") and not os.path.exists("nothing")
+
+
+def second_starts_during_saves():
+    with Game("--seed", "11") as game:
+        game.press("", "Press Enter to play.")
+        game.press("\rs", "Saved in vowel-11.save")
+        for _ in range(40):
+            os.write(game.terminal, b"." * 10)
+            assert "another running game" in refusal("vowel-11.save")
+        game.press("", "turn 400 ")
+        assert b"Not saved" not in game.output
+    carries_on("vowel-11.save", "turn 400 ")
+
+
+def a_long_list_and_a_long_street():
+    consonants = "bcdfghjklmnpqrstvwxyz"
+    spellings = itertools.product(consonants, consonants, "aeiou", consonants, consonants)
+    with open("long.txt", "w") as words:
+        words.write("\n".join("".join(letters) for letters in itertools.islice(spellings, 50_000)))
+    with Game("--words", "long.txt", "--seed", "7", "--save", "long.save") as game:
+        game.press("", "Your list: 50000 used")
+        game.press("\r" + "." * 1000, "turn 1000 ")
+
+        # Other scripts share the disk, so this goes by the middle one of several waits.
+        times = [game.press(".", "turn 1001 ")]
+        for _ in range(6):
+            game.press("z", "turn 1000 ")
+            times.append(game.press(".", "turn 1001 "))
+        assert statistics.median(times) < 0.1, times
+    with Game("--save", "long.save") as game:
+        game.press("", "Press Enter to carry on.")
+        game.press("\r", "turn 1001 ")
+        game.press("z", "turn 1000 ")
+
+
+a_folder_that_is_renamed()
+other_kinds_of_file()
+second_starts_during_saves()
+a_long_list_and_a_long_street()
