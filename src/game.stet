@@ -1,5 +1,5 @@
 // A whole game: the six streets in order, taking back moves and restarts, and the final tally.
-part undo_proofs
+part undo_proofs, saving_proofs
 
 import ./city { Level, Street }
 import ./plan
@@ -36,6 +36,11 @@ pub type Game {
   // The scene is always what her moves have made of this street.
   claim @levels.size == Street.all.size
   claim identical(plan.played(@levels[Int(@street)].start, @moves, @list), some(@scene))
+
+  // What a restart set aside can be played again.
+  claim every earlier in @abandoned {
+    plan.played(@levels[Int(@street)].start, earlier.value, @list) is not none
+  }
 
   // The streets and the words stay as they were when each street was checked.
   claim every method {
@@ -176,14 +181,17 @@ fn Game.return_to(edit self, take moves: List<Move>) {
 
 // Returns none if one of the moves is refused.
 fn replayed(start: Scene, moves: [Move], list: WordList) -> Scene? {
-  claim if result is not none { identical(result, plan.played(start, moves, list)) }
+  claim identical(result, plan.played(start, moves, list))
 
   var current = copy start
   for turn, move in moves {
     invariant plan.played(start, moves[..turn], list) is some(so_far) and identical(so_far, current)
 
     prove identical(plan.played(start, moves[..turn + 1], list), current.after(move, list))
-    current.play(move, list) catch _ { return none }
+    current.play(move, list) catch _ {
+      proof a_refusal_is_final(start, moves, turn + 1, list)
+      return none
+    }
   }
 
   current

@@ -60,6 +60,12 @@ pub fn SaveFile.save(edit self, take contents: List<u8>) {
 // This is `io.save`, except that the new file is locked before it gets its name. Otherwise another
 // game could start on it in between.
 fn SaveFile.replace(edit self, target: Path, take contents: List<u8>, is_there: Bool) {
+  // Nothing gets the name until it's locked and on the disk, and until what it replaces is known to
+  // be this game's last save.
+  claim before Disk.publish(_, _, _) { lock returned _ and io.File.sync returned _ }
+  claim before Disk.publish(_, _, _) { not is_there or SaveFile.check_unchanged returned _ }
+  claim before Disk.draft(_, _, allowed, _) { is_there or allowed == :nothing }
+
   if is_there and @held is none { fail Conflict.name_taken }
   if target.display().ends_with("/") { fail io.error(target, :is_folder) }
   name = target.name() else fail io.error(target, :is_folder)

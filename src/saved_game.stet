@@ -56,6 +56,9 @@ pub fn check_start(contents: [u8]) {
   if not first_line.starts_with(contents.first_items(first_line.size)) { fail Unusable.not_a_game }
 }
 
+// A record that was saved is never refused, and reads back as it was.
+claim every record: Record { unsealed(sealed(record)) == record }
+
 fn sealed(record: Record) -> List<u8> {
   var contents = concat([first_line, bytes.encode(record)])
   contents.put_be32(crc.crc32c(0, contents))
