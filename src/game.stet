@@ -187,7 +187,6 @@ fn replayed(start: Scene, moves: [Move], list: WordList) -> Scene? {
   for turn, move in moves {
     invariant plan.played(start, moves[..turn], list) is some(so_far) and identical(so_far, current)
 
-    prove identical(plan.played(start, moves[..turn + 1], list), current.after(move, list))
     current.play(move, list) catch _ {
       proof a_refusal_is_final(start, moves, turn + 1, list)
       return none
