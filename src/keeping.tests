@@ -1,5 +1,6 @@
 // Stops games and carries them on, by running the real main on a simulated machine.
 import io
+import random
 import extra/tui
 import server/scenarios {
   HostProcess, main_host, power_loss, read_file, read_file_bytes, remove_file, set_disk_fault,
@@ -165,6 +166,28 @@ test "a proofreader still remembers, stares and sees further in a game that's ca
       screen = press(stopped, "")
       expect screen.contains("?¶?") == (turn < 4) and screen == press(unbroken, "")
       for program in [stopped, unbroken] { _ = press(program, ".") }
+    }
+  })
+}
+
+test "a game that's stopped at random answers every key as one that never stops" (seed: u32) {
+  set_time_limit(120s)
+  on_a_machine(() => {
+    write_file("mine.txt", "cat cot")
+    (leaving, disguise, back) = keys_to_be_suspected(Game.new(WordList.parse("cat cot"), [1]))
+    opening = "{leaving}{disguise}{back}"
+    var rng = random.new(seed)
+    unbroken = launch("--seed 1 --words mine.txt")
+    var stopped = launch("--seed 1 --words mine.txt --save g.save")
+    choices: List<Text> = ["h", "j", "k", "l", ".", "a", "o", "u", "z", "z", "r", "p", "\r"]
+    var keys = "\r" + opening[..rng.between(0, opening.size)]
+    for _ in 0..4 {
+      for _ in 0..rng.below(10) { keys.add(choices[rng.below(choices.size)]) }
+      screen = press(unbroken, keys)
+      expect press(stopped, keys) == screen
+      stopped = carry_on(stopped)
+      expect press(stopped, "") == screen and press(stopped, "?") == press(unbroken, "?")
+      keys = "\r"
     }
   })
 }

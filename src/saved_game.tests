@@ -1,3 +1,4 @@
+import codec
 import ./scene { Move }
 
 // She has restarted once, and her last move was refused.
@@ -18,6 +19,13 @@ test "a game reads back as it was saved" {
   }
 
   expect saved.game.list.left_out == 1 and decode(encode(saved)) == saved
+}
+
+test "a file that the first version saved still opens" {
+  hex = "4120566f77656c206174204c617267653a20612073617665642067616d650a86150d55177e4a4e85"
+    + "e9ec3df60001018534071d565b72997da9e661c08ec5c0cc01c0709a83ff0970678a830000006161"
+    + "c08ec5034c434154204841542050414e2033941234"
+  expect decode(codec.from_hex(hex) else panic("it isn't hex")) == game_under_way()
 }
 
 test "any list reads back from its words" (text: List<u8>) {
