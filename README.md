@@ -41,6 +41,7 @@ to have an A. The game's own words have three to five letters.
 | `r` | restart the street |
 | `z` or Backspace | take back a move or a restart |
 | `p` | pencil in hints: `o` to hide there as O, `:T:` to push a `[T]` there |
+| `s` | save the game, and keep it from then on |
 | `?`, `q` | help, quit |
 
 A capital does the same as its small letter.
@@ -55,6 +56,23 @@ rest of the street.
 
 The cells next to you are marked `+` if you'd be unseen there, `*` if you'd be hidden, `?` if you'd
 be hidden but raise suspicion, and `x` if you'd be caught.
+
+## Saving
+    tmp/main --save my.save
+
+This keeps a new game in my.save, or carries on with the one that's there. Without `--save`, nothing
+is written until you press `s`, on a street or at the question on quitting. That keeps the game in
+the current folder, under the first free name of `vowel-SEED.save`, `vowel-SEED-2.save` and so on.
+
+Once a game is kept, each change is saved before it's shown, so you can stop at any moment. It
+carries on just as you left it, with all that you could take back. The file has its own copy of the
+words, so you can move it, or delete your list. You can repeat `--seed` and `--words`, as long as
+they give the game's own seed and playable words.
+
+If a save fails, the game goes on and the last good save stays whole. The bottom row says "Not
+saved" and why, and each later change, or `s`, tries again. A file that isn't a saved game, is
+damaged, can't be read, written or made, or is being kept by another running game is refused with
+exit code 2, and left as it was.
 
 ## What's proved
 These are rules of the game behind the screen. Which key makes which move is only tested, and that
@@ -84,6 +102,10 @@ the game never crashes isn't proved.
 - **Marks.** Each step, wait and disguise has a mark exactly when it can be made, and the mark says
   what that move does in the game, down to the word and the one that he remembers. The open gate
   counts as safe even in his light. Drawing the marks is only tested.
+- **Carrying on.** What's saved of your progress, put back into the same city, gives exactly the
+  game that you had, with its tally and all that you could take back. The record that's saved reads
+  back from its bytes unchanged. Restoring the words and the hints, and so building that same city
+  again, is only tested.
 
 ## What's checked as it runs
 Each street is checked as it's built, by playing a way through it. It's proved that this check
@@ -94,7 +116,16 @@ That streets can be built at all is only tested. If a word list won't allow it, 
 before it starts. With only long words, that can depend on the seed, so it tries up to five fresh
 ones. A seed that you give is never swapped, and its refusal names it.
 
+A save only replaces a file that has just been compared with the game's last save. It's proved that
+this check is passed first, that the new file is locked and synced before it gets its name, and that
+a save that found the name free asks the system to replace nothing. The comparison itself is only
+tested, and a change that another program makes in the instant after it can be missed.
+
 ## What's only tested
+- **Saving.** Games are stopped at random and compared, screen by screen, with ones that never stop.
+  Saves meet kills, power cuts and failing disks, and other games that start or save at the same
+  time. A save is cut at every length, and has each byte changed to every other. With 50,000 words,
+  a saved key is timed against a tenth of a second.
 - **The marks on the screen.** On real streets, in crowded made-up ones and on terminals down to 38
   by 8, every mark on the map and below it is compared with what its key then does, and no other
   cell may have one, even with hints on.
