@@ -267,6 +267,14 @@ test "a new game that's refused leaves no save" {
   })
 }
 
+test "a new game whose first save fails at either sync is refused, and leaves no file" {
+  set_time_limit(120s)
+  on_a_machine(() => {
+    set_disk_fault(:error_after(each(0, 1)))
+    expect refusal("new.save", "--seed 11").contains("can't make new.save")
+  })
+}
+
 test "of several games that start on one file at once, one plays and the others are refused" {
   set_time_limit(120s)
   on_a_machine(() => {

@@ -130,6 +130,11 @@ fn kept_game(options: Options, given: cli.File) -> App {
   } else {
     fresh = new_game(options)
     save_file.explained(() => file.save(saved_game.encode(fresh.to_save()))) catch e {
+      // The file has its name already if only the last sync failed.
+      if file.contents() is not none {
+        io.remove(given.path()) catch _ {}
+      }
+
       fail Refused { message: "can't make {name}: {e.reason}" }
     }
 
