@@ -13,7 +13,8 @@ None.
 5. Every street that I'm given can be won, without making anyone suspicious.
 6. A push moves one loose consonant by one cell. No letter is ever lost, and fixed ones never move.
 7. I can wear only A and the vowels that I've freed, and I can't leave a vowel behind.
-8. Taking back a move or a restart gives me exactly the street that I had before it.
+8. Taking back a move or a restart gives me exactly the street that I had before it. One `w` is one
+   move, however many turns it took.
 9. On a terminal of at least 38 by 8, I can read every word of the help and the ending.
 10. The seed on the screen builds that same city again, and every seed and list that played before,
     with no comma in the list, builds the city that it did. The one exception is a file that begins
@@ -23,6 +24,8 @@ None.
 12. However a kept game is stopped, its file carries on from the last change that I saw or a later
     one, unless the screen said "Not saved".
 13. Saving never overwrites another game, or a file that isn't a saved game.
+14. `w` never gets me caught, and never makes anyone suspicious.
+15. `w` leaves the street just as that many single waits would.
 
 ## Other rules
 - Suspicion never catches her in a word. It only makes that proofreader more watchful.
@@ -42,6 +45,8 @@ None.
 - A caged vowel isn't part of any word.
 - A consonant can only be pushed onto empty pavement, and only one at a time.
 - A move that can't be made takes no turn. A move that gets her caught is allowed.
+- `w` doesn't stop for a mark whose words change while its symbol stays the same.
+- A `w` that's refused isn't a move, so `z` then takes back the move before it.
 - She starts each street as A, and the vowels are freed in the order E, I, O, U.
 - Taking a move back also takes back the turn and any suspicion, but a capture stays in the final
   tally. A finished street can't be reopened.
