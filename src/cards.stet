@@ -34,7 +34,7 @@ fn legend(left: Str, cell: Run, right: Str, text: Str) -> Paragraph {
 }
 
 fn mark_legend(mark: Mark, meaning: Str) -> Phrase {
-  [sample(" {street_view.symbol(mark)} ", street_view.mark_style(mark)), plain(" {meaning}   ")]
+  [sample(" {marks.symbol(mark)} ", street_view.mark_style(mark)), plain(" {meaning}   ")]
 }
 
 fn two_keys(left: Str, right: Str) -> Paragraph {

@@ -56,3 +56,10 @@ pub fn mark_for(scene: Scene, move: Move, list: WordList) -> Mark? {
 
   Mark.hidden(word)
 }
+
+pub table symbol(mark: Mark) -> Char {
+  :unseen           => '+'
+  :hidden(_)        => '*'
+  :suspicious(_, _) => '?'
+  :caught           => 'x'
+}

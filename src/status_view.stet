@@ -106,7 +106,7 @@ fn words_of(mark: Mark) -> Text {
 fn labeled(name: Str, mark: Mark, words: Str) -> List<Run> {
   [
     Run { text: " {name} ", style: strong },
-    Run { text: " {street_view.symbol(mark)}{words} ", style: street_view.mark_style(mark) },
+    Run { text: " {marks.symbol(mark)}{words} ", style: street_view.mark_style(mark) },
     Run { text: " " },
   ]
 }

@@ -49,16 +49,9 @@ pub fn draw(edit frame: Frame, scene: Scene, list: WordList, hints: Map<Spot, u8
   for direction in Direction.all {
     mark = marks.mark_for(scene, :step(direction), list) else continue
     spot = scene.spot.toward(direction)
-    text = marked(scene.board.at(spot), symbol(mark))
+    text = marked(scene.board.at(spot), marks.symbol(mark))
     frame.put(left + spot.x * cell_columns, top + spot.y, text, mark_style(mark))
   }
-}
-
-pub table symbol(mark: Mark) -> Str {
-  :unseen           => "+"
-  :hidden(_)        => "*"
-  :suspicious(_, _) => "?"
-  :caught           => "x"
 }
 
 pub table mark_style(mark: Mark) -> Style {
@@ -69,11 +62,11 @@ pub table mark_style(mark: Mark) -> Style {
 }
 
 // A mark goes on both sides of a letter, so that the letter can still be read.
-fn marked(tile: Tile, sign: Str) -> Text {
+fn marked(tile: Tile, sign: Char) -> Text {
   match tile {
     :loose(letter) => "{sign}{Char(letter)}{sign}"
     :cage(vowel) => "{sign}{vowel.text()}{sign}"
-    :gate => sign.repeat(cell_columns)
+    :gate => "{sign}".repeat(cell_columns)
     else => " {sign} "
   }
 }
