@@ -1,19 +1,24 @@
 // A whole game: the six streets in order, taking back moves and restarts, and the final tally.
-part undo_proofs, saving_proofs
+part old_saves, undo_proofs, saving_proofs
 
+import bytes { Bytes }
 import ./city { Level, Street }
 import ./plan
 import ./scene { Move, Refusal, Scene }
+import ./waiting
 import ./words { WordList }
 
 // `turns` and `suspicions` cover the streets that she has finished, as she finally played them.
 pub data Tally { turns: Int = 0, suspicions: Int = 0, catches: Int = 0 }
 
+// What one key did, and so what's taken back at once.
+pub type Action = single(Move) | long_wait(waiting.Turns)
+
 // All that she has done in a city. With its seed and its words, this is the whole of a game.
 pub data Progress {
   street: Street,
-  moves: List<Move>,
-  abandoned: List<Frozen<List<Move>>>,
+  actions: List<Action>,
+  abandoned: List<Frozen<List<Action>>>,
   refusal: Refusal?,
   tally: Tally,
 }
@@ -29,17 +34,17 @@ pub type Game {
   // The view copies the game at each key, so what's large is frozen.
   levels: Frozen<List<Level>>,
   // Taking a move back replays the others, which keeps a long street cheap to remember.
-  moves: List<Move> = [],
-  // The moves that each restart of this street set aside, with the latest restart's last.
-  abandoned: List<Frozen<List<Move>>> = [],
+  actions: List<Action> = [],
+  // The actions that each restart of this street set aside, with the latest restart's last.
+  abandoned: List<Frozen<List<Action>>> = [],
 }
   // The scene is always what her moves have made of this street.
   claim @levels.size == Street.all.size
-  claim identical(plan.played(@levels[Int(@street)].start, @moves, @list), some(@scene))
+  claim identical(plan.played(@levels[Int(@street)].start, moves_of(@actions), @list), some(@scene))
 
   // What a restart set aside can be played again.
   claim every earlier in @abandoned {
-    plan.played(@levels[Int(@street)].start, earlier.value, @list) is not none
+    plan.played(@levels[Int(@street)].start, moves_of(earlier.value), @list) is not none
   }
 
   // The streets and the words stay as they were when each street was checked.
@@ -94,7 +99,7 @@ pub fn Game.play(edit self, move: Move) {
   }
 
   @refusal = none
-  @moves.push(move)
+  @actions.push(:single(move))
   match @scene.outcome {
     :at_large => {}
     :caught => @tally.catches += 1
@@ -105,14 +110,26 @@ pub fn Game.play(edit self, move: Move) {
   }
 }
 
-// Takes back her latest move or restart. A street that she has finished is already in the tally,
+// Waits until a mark changes. Once the street is over, this is refused as any other wait is.
+pub fn Game.wait_for_a_change(edit self) {
+  wait = waiting.until_a_change(@scene, @list) else {
+    @refusal = if @scene.outcome is :at_large { :unsafe_to_wait } else { :over }
+    return
+  }
+
+  @scene = wait.end
+  @refusal = none
+  @actions.push(:long_wait(wait.turns))
+}
+
+// Takes back her latest action or restart. A street that she has finished is already in the tally,
 // so it stays finished.
 pub fn Game.take_back(edit self) {
   claim @tally == old @tally
 
   if @scene.outcome is :escaped { return }
-  if not @moves.is_empty() {
-    @return_to(@moves[..@moves.size - 1])
+  if not @actions.is_empty() {
+    @return_to(@actions[..@actions.size - 1])
   } else if @abandoned.pop() is some(earlier) {
     @return_to(earlier.value)
   }
@@ -123,8 +140,8 @@ pub fn Game.restart_street(edit self) {
   claim @street == old @street and @tally == old @tally
   claim if old @scene.outcome != :escaped { identical(@scene, @level().start) }
 
-  if @scene.outcome is :escaped or @moves.is_empty() { return }
-  @abandoned.push(Frozen.of(@moves))
+  if @scene.outcome is :escaped or @actions.is_empty() { return }
+  @abandoned.push(Frozen.of(@actions))
   @return_to([])
 }
 
@@ -138,7 +155,7 @@ pub fn Game.enter_next_street(edit self) {
   if @scene.outcome is not :escaped { return }
   @street = @next_street() else return
   @scene = @levels[Int(@street)].start
-  @moves.clear()
+  @actions.clear()
   @abandoned.clear()
   @refusal = none
 }
@@ -146,7 +163,7 @@ pub fn Game.enter_next_street(edit self) {
 pub fn Game.progress(self) -> Progress {
   Progress {
     street: @street,
-    moves: @moves,
+    actions: @actions,
     abandoned: @abandoned,
     refusal: @refusal,
     tally: @tally,
@@ -155,28 +172,40 @@ pub fn Game.progress(self) -> Progress {
 
 // Returns this city with that progress, or none if it has a move that can't be made here.
 pub fn Game.with_progress(self, take progress: Progress) -> Game? {
-  Progress { street, moves, abandoned, refusal, tally } = take progress
+  Progress { street, actions, abandoned, refusal, tally } = take progress
   start = @levels[Int(street)].start
-  if abandoned.any(earlier => replayed(start, earlier.value, @list) is none) { return none }
-  scene = try replayed(start, moves, @list)
+  if abandoned.any(earlier => replayed(start, moves_of(earlier.value), @list) is none) {
+    return none
+  }
+
+  scene = try replayed(start, moves_of(actions), @list)
   Game {
     list: @list,
     seed: @seed,
     levels: @levels,
     street,
     scene,
-    moves,
+    actions,
     abandoned,
     refusal,
     tally,
   }
 }
 
-// Puts the street as it was after those moves.
-fn Game.return_to(edit self, take moves: List<Move>) {
-  @scene = replayed(@level().start, moves, @list) else panic("these moves were accepted before")
-  @moves = moves
+// Puts the street as it was after those actions.
+fn Game.return_to(edit self, take actions: List<Action>) {
+  @scene = replayed(@level().start, moves_of(actions), @list)
+    else panic("these moves were accepted before")
+  @actions = actions
   @refusal = none
+}
+
+// Returns the move that she made on each turn.
+fn moves_of(actions: [Action]) -> List<Move> {
+  actions.flat_map(action => match action {
+    :single(move) => List.filled(1, move)
+    :long_wait(turns) => List.filled(turns, Move.wait)
+  })
 }
 
 // Returns none if one of the moves is refused.

@@ -86,7 +86,7 @@ test "whatever she does, taking back goes through every scene that she has had o
   for _ in 0..200 {
     before = copy game.scene
     is_open = before.outcome is not :escaped
-    match rng.below(10) {
+    match rng.below(11) {
       0 => {
         game.restart_street()
         if is_open and before.turns > 0 { past.push(before) }
@@ -99,6 +99,10 @@ test "whatever she does, taking back goes through every scene that she has had o
       4 => {
         game.enter_next_street()
         if not is_open { past.clear() }
+      }
+      5 => {
+        game.wait_for_a_change()
+        if game.scene != before { past.push(before) }
       }
       else => {
         game.play(moves[rng.below(moves.size)])
@@ -117,10 +121,11 @@ test "a city that's given a game's progress is that game, whatever she has done"
   moves: List<Move> = [:wait, :wear(:a), :wear(:o)] + Direction.all.map(way => Move.step(way))
   var game = crowded_game(), rng = random.new(seed)
   for _ in 0..200 {
-    match rng.below(10) {
+    match rng.below(11) {
       0 => game.restart_street()
       1 => game.take_back()
       2 => game.enter_next_street()
+      3 => game.wait_for_a_change()
       else => game.play(moves[rng.below(moves.size)])
     }
 
@@ -130,7 +135,25 @@ test "a city that's given a game's progress is that game, whatever she has done"
 
 test "progress with a move that can't be made is refused, even one that a restart set aside" {
   game = crowded_game()
-  moves: List<Move> = [:wear(:u)]
-  expect game.with_progress(Progress { ..game.progress(), moves }) is none
-  expect game.with_progress(Progress { ..game.progress(), abandoned: [Frozen.of(moves)] }) is none
+  actions: List<Action> = [:single(:wear(:u))]
+  expect game.with_progress(Progress { ..game.progress(), actions }) is none
+  expect game.with_progress(Progress { ..game.progress(), abandoned: [Frozen.of(actions)] }) is none
+}
+
+test "progress with a long wait that goes on past her capture is refused" {
+  game = crowded_game()
+  actions: List<Action> = [:single(:step(:down)), :long_wait(10)]
+  expect game.with_progress(Progress { ..game.progress(), actions: copy actions[..1] }) is not none
+  expect game.with_progress(Progress { ..game.progress(), actions }) is none
+}
+
+test "each turn of a long wait counts in the tally" {
+  var game = Game.of_levels(
+    Street.all.map(_ => Level { start: drawn(["@$"]), solution: [] }),
+    few_words(),
+    0,
+  )
+  game.wait_for_a_change()
+  game.play(:step(:right))
+  expect game.tally == Tally { turns: 11 }
 }

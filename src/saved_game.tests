@@ -1,5 +1,6 @@
 import codec
-import ./scene { Move }
+import ./game { Action }
+import ./grid { Direction }
 
 // She has restarted once, and her last move was refused.
 fn game_under_way(words: Str = "cat, hat,pan boat") -> SavedGame {
@@ -63,7 +64,38 @@ test "a save with any one byte changed to any other is refused" {
 
 test "a record that no game could have saved is refused, even with the right checksum" {
   record = unsealed(encode(game_under_way()))
-  progress = Progress { ..record.progress, moves: [Move.wear(:u)] }
+  progress = Progress { ..record.progress, actions: [Action.single(:wear(:u))] }
   forged = each(Record { ..record, progress }, Record { ..record, words: copy "dog".bytes })
   expect decode(sealed(forged)) fails Unusable.damaged
+}
+
+// She has finished a street, and on the next one has restarted twice and then moved.
+fn game_on_its_second_street() -> SavedGame {
+  var game = Game.new(WordList.parse("cat cot"), [1]) catch _ { panic("it wasn't built") }
+  for move in copy game.level().solution { game.play(move) }
+  game.enter_next_street()
+  for count in [1, 2, 3] {
+    game.restart_street()
+    for move in copy game.level().solution[..count] { game.play(move) }
+  }
+
+  SavedGame { game, is_users_list: true, shows_hints: true }
+}
+
+test "a file from before long waits keeps its street, its tally and all that could be taken back" {
+  hex = "4120566f77656c206174204c617267653a20612073617665642067616d650a86150d55177e4a4e85"
+    + "e9ec3df60100018534071d565b72997da9e663c14bddc0ac84c14bddc0ac84c14bddc0ac84e0c080"
+    + "9883ff0970678a8300182e006261c14bddc0ac8462c14bddc0ac84c14bddc0ac8401484341542043"
+    + "4f5420168d9313"
+  expect decode(codec.from_hex(hex) else panic("it isn't hex")) == game_on_its_second_street()
+}
+
+test "long waits, and one that was refused, read back as they were saved" {
+  var game = Game.new(WordList.built_in(), [11]) catch _ { panic("it wasn't built") }
+  game.wait_for_a_change()
+  game.restart_street()
+  for way in [Direction.up, :up] + List.filled(15, Direction.right) { game.play(:step(way)) }
+  for _ in 0..2 { game.wait_for_a_change() }
+  expect game.scene.turns == 18 and game.refusal == :unsafe_to_wait
+  expect decode(encode(SavedGame { game })) == SavedGame { game }
 }

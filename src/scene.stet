@@ -7,7 +7,7 @@ import ./words { Vowel, Word, WordList }
 pub type Move = step(Direction) | wear(Vowel) | wait
 
 // Why a move can't be made. A refused move doesn't take a turn.
-pub type Refusal = blocked | gate_locked | not_freed | already_worn | over
+pub type Refusal = blocked | gate_locked | not_freed | already_worn | over | unsafe_to_wait
 
 pub type Outcome = at_large | caught | escaped
 

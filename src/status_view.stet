@@ -55,11 +55,12 @@ pub fn message(game: Game) -> Run {
 }
 
 table explanation(refusal: Refusal) -> Str {
-  :blocked      => "That way is blocked."
-  :gate_locked  => "You can't leave a vowel behind. Open the cage first."
-  :not_freed    => "You haven't freed that vowel yet."
-  :already_worn => "You're already wearing that vowel."
-  :over         => "This street is over."
+  :blocked        => "That way is blocked."
+  :gate_locked    => "You can't leave a vowel behind. Open the cage first."
+  :not_freed      => "You haven't freed that vowel yet."
+  :already_worn   => "You're already wearing that vowel."
+  :over           => "This street is over."
+  :unsafe_to_wait => "It isn't safe to wait here."
 }
 
 fn goal(game: Game) -> Text {

@@ -7,7 +7,7 @@ spec fn Game.stands_as(self, other: Game) -> Bool {
     and identical(@list, other.list)
     and @street == other.street
     and identical(@scene, other.scene)
-    and @moves == other.moves
+    and @actions == other.actions
     and @abandoned == other.abandoned
 }
 
@@ -35,7 +35,7 @@ pub fn a_restart_is_taken_back(game: Game, later: Game) -> ProofOnly<Bool> {
   restarted.restart_street()
   undone.take_back()
   proof_only(
-    if not game.moves.is_empty()
+    if not game.actions.is_empty()
         and restarted.scene.outcome != :escaped
         and later.stands_as(restarted) {
       undone.stands_as(game)
