@@ -93,7 +93,7 @@ fn rules() -> List<Paragraph> {
     two_keys("space               wait a turn", "r   restart the street"),
     two_keys("a e i o u           change disguise", "?   show this page"),
     two_keys("p                   pencil in hints", "q   quit"),
-    in_parts([plain("s                   save the game")]),
+    two_keys("s                   save the game", "w   wait until something changes"),
   ]
 }
 

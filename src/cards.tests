@@ -39,7 +39,7 @@ test "all of the help can be read on a small screen" {
   expect help == Player((80, 24)).read_on()
   expect help.contains("he stops to look all around, and from then on he sees further.")
   expect help.contains("* hidden ? hidden, but he'll be suspicious x caught")
-  expect help.ends_with("p pencil in hints q quit s save the game")
+  expect help.ends_with("p pencil in hints q quit s save the game w wait until something changes")
 }
 
 test "the ending's tally, verdict and seed can be read on a small screen" {

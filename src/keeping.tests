@@ -91,6 +91,18 @@ test "a killed game carries on with its hints, and all that could be taken back"
   })
 }
 
+test "a killed game carries on with each w as one move, and with why one was refused" {
+  set_time_limit(120s)
+  on_a_machine(() => {
+    first = launch("--seed 11 --save g.save")
+    screen = press(first, "\rwwrkk" + "l".repeat(15) + "ww")
+    expect screen.contains("turn 18 ") and screen.contains("It isn't safe to wait here.")
+    second = carry_on(first)
+    expect press(second, "") == screen and press(second, "z".repeat(18)).contains("turn 0 ")
+    for turn in [20, 10, 0] { expect press(second, "z").contains("turn {turn} ") }
+  })
+}
+
 test "a game carries on when she's caught, at the gate and at the ending" {
   set_time_limit(120s)
   on_a_machine(() => {
@@ -179,7 +191,7 @@ test "a game that's stopped at random answers every key as one that never stops"
     var rng = random.new(seed)
     unbroken = launch("--seed 1 --words mine.txt")
     var stopped = launch("--seed 1 --words mine.txt --save g.save")
-    choices: List<Text> = ["h", "j", "k", "l", ".", "a", "o", "u", "z", "z", "r", "p", "\r"]
+    choices: List<Text> = ["h", "j", "k", "l", ".", "w", "a", "o", "u", "z", "z", "r", "p", "\r"]
     var keys = "\r" + opening[..rng.between(0, opening.size)]
     for _ in 0..4 {
       for _ in 0..rng.below(10) { keys.add(choices[rng.below(choices.size)]) }

@@ -163,6 +163,7 @@ fn street_keys(edit app: App) {
       :char('p') => app.shows_hints = not app.shows_hints
       :char('r') => app.game.restart_street()
       :char('s') => app.save_on_request()
+      :char('w') => app.game.wait_for_a_change()
       :enter => app.game.enter_next_street()
       else => app.game.play(move_for(key) else return false)
     }
