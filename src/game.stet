@@ -40,11 +40,11 @@ pub type Game {
 }
   // The scene is always what her moves have made of this street.
   claim @levels.size == Street.all.size
-  claim identical(plan.played(@levels[Int(@street)].start, moves_of(@actions), @list), some(@scene))
+  claim identical(performed(@levels[Int(@street)].start, @actions, @list), some(@scene))
 
   // What a restart set aside can be played again.
   claim every earlier in @abandoned {
-    plan.played(@levels[Int(@street)].start, moves_of(earlier.value), @list) is not none
+    performed(@levels[Int(@street)].start, earlier.value, @list) is not none
   }
 
   // The streets and the words stay as they were when each street was checked.
@@ -112,6 +112,16 @@ pub fn Game.play(edit self, move: Move) {
 
 // Waits until a mark changes. Once the street is over, this is refused as any other wait is.
 pub fn Game.wait_for_a_change(edit self) {
+  claim identical(@scene, waiting.until_a_change(old @scene, @list)?.end else old @scene)
+
+  // It's just that many single waits, and does her no harm.
+  claim identical(
+    waiting.after_waits(old @scene, @scene.turns - old @scene.turns, @list),
+    some(@scene),
+  )
+  claim if old @scene.outcome == :at_large { waiting.is_unharmed(@scene, old @scene) }
+  claim @tally == old @tally
+
   wait = waiting.until_a_change(@scene, @list) else {
     @refusal = if @scene.outcome is :at_large { :unsafe_to_wait } else { :over }
     return
@@ -174,11 +184,9 @@ pub fn Game.progress(self) -> Progress {
 pub fn Game.with_progress(self, take progress: Progress) -> Game? {
   Progress { street, actions, abandoned, refusal, tally } = take progress
   start = @levels[Int(street)].start
-  if abandoned.any(earlier => replayed(start, moves_of(earlier.value), @list) is none) {
-    return none
-  }
+  if abandoned.any(earlier => replayed(start, earlier.value, @list) is none) { return none }
 
-  scene = try replayed(start, moves_of(actions), @list)
+  scene = try replayed(start, actions, @list)
   Game {
     list: @list,
     seed: @seed,
@@ -194,33 +202,55 @@ pub fn Game.with_progress(self, take progress: Progress) -> Game? {
 
 // Puts the street as it was after those actions.
 fn Game.return_to(edit self, take actions: List<Action>) {
-  @scene = replayed(@level().start, moves_of(actions), @list)
-    else panic("these moves were accepted before")
+  @scene = replayed(@level().start, actions, @list) else panic("these moves were accepted before")
   @actions = actions
   @refusal = none
 }
 
-// Returns the move that she made on each turn.
-fn moves_of(actions: [Action]) -> List<Move> {
-  actions.flat_map(action => match action {
-    :single(move) => List.filled(1, move)
-    :long_wait(turns) => List.filled(turns, Move.wait)
-  })
+// Returns the scene after all of the actions, or none if a move in one of them is refused.
+spec fn performed(start: Scene, actions: [Action], list: WordList) -> Scene? {
+  last = actions.last() else return start
+  last.result_on(try performed(start, actions[..actions.size - 1], list), list)
+}
+
+spec fn Action.result_on(self, before: Scene, list: WordList) -> Scene? {
+  match self {
+    :single(move) => before.after(move, list)
+    :long_wait(turns) => waiting.after_waits(before, turns, list)
+  }
 }
 
 // Returns none if one of the moves is refused.
-fn replayed(start: Scene, moves: [Move], list: WordList) -> Scene? {
-  claim identical(result, plan.played(start, moves, list))
+fn replayed(start: Scene, actions: [Action], list: WordList) -> Scene? {
+  claim identical(result, performed(start, actions, list))
 
   var current = copy start
-  for turn, move in moves {
-    invariant plan.played(start, moves[..turn], list) is some(so_far) and identical(so_far, current)
+  for done, action in actions {
+    invariant performed(start, actions[..done], list) is some(so_far) and identical(so_far, current)
 
-    current.play(move, list) catch _ {
-      proof a_refusal_is_final(start, moves, turn + 1, list)
+    action.replay_on(edit current, list) catch _ {
+      proof a_refusal_is_final(start, actions, done + 1, list)
       return none
     }
   }
 
   current
+}
+
+fn Action.replay_on(self, edit current: Scene, list: WordList) {
+  claim if succeeds {
+    identical(@result_on(old current, list), some(current))
+  } else {
+    @result_on(old current, list) is none
+  }
+
+  match self {
+    :single(move) => current.play(move, list)
+    :long_wait(turns) => for done in 0..turns {
+      invariant identical(waiting.after_waits(old current, done, list), some(current))
+
+      proof a_refused_wait_is_final(old current, done + 1, turns, list)
+      current.play(:wait, list)
+    }
+  }
 }

@@ -11,7 +11,7 @@ spec fn Game.stands_as(self, other: Game) -> Bool {
     and @abandoned == other.abandoned
 }
 
-// In both of these, she may have come back to `later` by taking back whatever she did next, so they
+// In each of these, she may have come back to `later` by taking back whatever she did next, so they
 // hold however far back she goes.
 pub fn a_move_is_taken_back(game: Game, move: Move, later: Game) -> ProofOnly<Bool> {
   claim result
@@ -21,6 +21,21 @@ pub fn a_move_is_taken_back(game: Game, move: Move, later: Game) -> ProofOnly<Bo
   undone.take_back()
   proof_only(
     if game.scene.allows(move) and moved.scene.outcome != :escaped and later.stands_as(moved) {
+      undone.stands_as(game)
+    } else {
+      true
+    }
+  )
+}
+
+pub fn a_long_wait_is_taken_back(game: Game, later: Game) -> ProofOnly<Bool> {
+  claim result
+
+  var waited = copy game, undone = copy later
+  waited.wait_for_a_change()
+  undone.take_back()
+  proof_only(
+    if waiting.is_safe_to_wait(game.scene, game.list) and later.stands_as(waited) {
       undone.stands_as(game)
     } else {
       true
