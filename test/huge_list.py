@@ -42,7 +42,7 @@ try:
     wait_for("seed 7")
 
     # This would be far too slow if a key cost time in proportion to the list.
-    os.write(terminal, b" " * 1000 + b"rz" * 100 + b"q")
+    os.write(terminal, b" " * 1000 + b"w" * 1000 + b"rz" * 100 + b"q")
     wait_for("Leave the city?")
     os.write(terminal, b"y")
     wait_for("\x1b[?1049l")  # This leaves the full screen.

@@ -134,7 +134,18 @@ def a_long_list_and_a_long_street():
         game.press("z", "turn 1000 ")
 
 
+def a_thousand_long_waits():
+    with Game("--seed", "11", "--save", "waits.save") as game:
+        game.press("", "Press Enter to play.")
+        game.press("\r" + "w" * 1000, "turn 10000 ")
+    with Game("--save", "waits.save") as game:
+        game.press("", "Press Enter to carry on.")
+        game.press("\r", "turn 10000 ")
+        game.press("z", "turn 9990 ")
+
+
 a_folder_that_is_renamed()
 other_kinds_of_file()
 second_starts_during_saves()
 a_long_list_and_a_long_street()
+a_thousand_long_waits()
