@@ -37,6 +37,7 @@ to have an A. The game's own words have three to five letters.
 |-|-|
 | arrows, or `h` `j` `k` `l` | step, or push a loose consonant such as `[S]` |
 | space or `.` | wait a turn |
+| `w` | wait until something changes |
 | `a` `e` `i` `o` `u` | change disguise, which takes a turn |
 | `r` | restart the street |
 | `z` or Backspace | take back a move or a restart |
@@ -56,6 +57,11 @@ rest of the street.
 
 The cells next to you are marked `+` if you'd be unseen there, `*` if you'd be hidden, `?` if you'd
 be hidden but raise suspicion, and `x` if you'd be caught.
+
+`w` waits for you until one of the five marks in the row `← ↑ ↓ → wait` changes its symbol, appears
+or goes, or for ten turns if none does. Each turn counts as an ordinary wait, but `z` takes them all
+back at once. It never gets you caught or suspected: if `wait` is marked `x` or `?`, it takes no
+turn and says so. Space still waits there.
 
 ## Saving
     tmp/main --save my.save
@@ -90,13 +96,18 @@ the game never crashes isn't proved.
   and forgets nothing.
 - **Moves.** Every fair step, push, disguise and wait is accepted, and no other. It takes one turn,
   and leaves you on the cell and in the disguise that you asked for. A refused move changes nothing.
+- **Waiting.** `w` takes turns exactly when the mark for waiting is `+` or `*`. It stops at the first
+  turn where the mark of a step or of waiting differs in kind from what it was, appears or goes, or
+  else at the tenth. It leaves the street just as that many single waits would, with you uncaught
+  and nobody more suspicious.
 - **Letters.** A push moves one loose consonant by one cell onto empty pavement, and a cage that you
   reach is opened. Nothing else on the board ever changes, so no consonant is lost or made.
 - **Vowels.** On a street, you can only wear A or a vowel that's free, you free one only by reaching
   its cage, and the gate is locked exactly while one is caged. Carrying them to the next street is
   only tested.
-- **Taking back.** Until you leave by the gate, taking back a move or a restart gives you exactly
-  the street that you had before it, however far back you go, and leaves the tally as it is.
+- **Taking back.** Until you leave by the gate, taking back a move, a whole `w` or a restart
+  gives you exactly the street that you had before it, however far back you go, and leaves the tally
+  as it is.
 - **Seeds.** A game's six streets are the ones that its seed builds from its words. Choosing that
   seed and showing it are only tested.
 - **Marks.** Each step, wait and disguise has a mark exactly when it can be made, and the mark says
@@ -125,7 +136,8 @@ tested, and a change that another program makes in the instant after it can be m
 - **Saving.** Games are stopped at random and compared, screen by screen, with ones that never stop.
   Saves meet kills, power cuts and failing disks, and other games that start or save at the same
   time. A save is cut at every length, and has each byte changed to every other. With 50,000 words,
-  a saved key is timed against a tenth of a second.
+  a saved key is timed against a tenth of a second. Two saves from before there was a `w` are opened
+  and compared with the games that they held.
 - **The marks on the screen.** On real streets, in crowded made-up ones and on terminals down to 38
   by 8, every mark on the map and below it is compared with what its key then does, and no other
   cell may have one, even with hints on.
