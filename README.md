@@ -81,8 +81,8 @@ damaged, can't be read, written or made, or is being kept by another running gam
 exit code 2, and left as it was.
 
 ## What's proved
-These are rules of the game behind the screen. Which key makes which move is only tested, and that
-the game never crashes isn't proved.
+These are rules of the game behind the screen. Which key makes which move is only tested, and so is
+all that's drawn, including each mark's symbol. That the game never crashes isn't proved.
 
 - **Hiding.** You're hidden exactly when the entire run of letters through you, across or down, is
   in the list. With a word each way, a proofreader reads the one across.
@@ -94,12 +94,12 @@ the game never crashes isn't proved.
 - **Suspicion.** Until the street ends, a proofreader grows suspicious exactly when he sees you in a
   word that differs from the one that he last saw on that cell. He remembers only what he has seen,
   and forgets nothing.
-- **Moves.** Every fair step, push, disguise and wait is accepted, and no other. It takes one turn,
-  and leaves you on the cell and in the disguise that you asked for. A refused move changes nothing.
-- **Waiting.** `w` takes turns exactly when the mark for waiting is `+` or `*`. It stops at the first
-  turn where the mark of a step or of waiting differs in kind from what it was, appears or goes, or
-  else at the tenth. It leaves the street just as that many single waits would, with you uncaught
-  and nobody more suspicious.
+- **Moves.** Every step, push, disguise and wait that the rules allow is accepted, and no other. It
+  takes one turn, and leaves you on the cell and in the disguise that you asked for. A refused move
+  leaves the street as it was.
+- **Waiting.** `w` waits exactly when one wait wouldn't get you caught or suspected. It stops as soon
+  as one of the five marks appears, goes or becomes another kind, or else after ten turns. It leaves
+  the street just as that many single waits would, and never gets you caught or suspected.
 - **Letters.** A push moves one loose consonant by one cell onto empty pavement, and a cage that you
   reach is opened. Nothing else on the board ever changes, so no consonant is lost or made.
 - **Vowels.** On a street, you can only wear A or a vowel that's free, you free one only by reaching
@@ -107,16 +107,17 @@ the game never crashes isn't proved.
   only tested.
 - **Taking back.** Until you leave by the gate, taking back a move, a whole `w` or a restart
   gives you exactly the street that you had before it, however far back you go, and leaves the tally
-  as it is.
+  as it is. That a refused key, or `r` at turn 0, loses nothing that you could take back is only
+  tested.
 - **Seeds.** A game's six streets are the ones that its seed builds from its words. Choosing that
-  seed and showing it are only tested.
-- **Marks.** Each step, wait and disguise has a mark exactly when it can be made, and the mark says
-  what that move does in the game, down to the word and the one that he remembers. The open gate
-  counts as safe even in his light. Drawing the marks is only tested.
-- **Carrying on.** What's saved of your progress, put back into the same city, gives exactly the
-  game that you had, with its tally and all that you could take back. The record that's saved reads
-  back from its bytes unchanged. Restoring the words and the hints, and so building that same city
-  again, is only tested.
+  seed is only tested, and so is that the order of the words doesn't matter.
+- **Marks.** Each step, wait and disguise has a mark exactly when it can be made. The mark says what
+  that move would do, which word would hide you, and which word a suspicious proofreader saw there
+  before. The open gate counts as safe even in his light.
+- **Carrying on.** Your progress, put back into the same city, gives exactly the game that you had,
+  with its tally and all that you could take back. Whatever is put in a save reads back unchanged.
+  Putting your progress, seed, words and hints in the save, and making the game from them again, are
+  only tested.
 
 ## What's checked as it runs
 Each street is checked as it's built, by playing a way through it. It's proved that this check
@@ -127,10 +128,11 @@ That streets can be built at all is only tested. If a word list won't allow it, 
 before it starts. With only long words, that can depend on the seed, so it tries up to five fresh
 ones. A seed that you give is never swapped, and its refusal names it.
 
-A save only replaces a file that has just been compared with the game's last save. It's proved that
-this check is passed first, that the new file is locked and synced before it gets its name, and that
-a save that found the name free asks the system to replace nothing. The comparison itself is only
-tested, and a change that another program makes in the instant after it can be missed.
+A save only replaces a file that has just been compared with the game's last save. The order of the
+steps is proved: the ones that compare, lock and sync all succeed before the new file gets its name,
+and a save that found the name free asks the system to replace nothing. That those steps do their
+jobs, and that every save goes through them, is only tested. A change that another program makes in
+the instant after the comparison can be missed.
 
 ## What's only tested
 - **Saving.** Games are stopped at random and compared, screen by screen, with ones that never stop.
