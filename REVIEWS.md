@@ -49,3 +49,43 @@ parts tested. The tests were run on the three that are marked, and caught each o
 - A save is synced before it's written (caught), takes no lock, or overwrites the file unchecked
   when the game hasn't changed.
 - The symbols `+` and `x` are swapped.
+
+## 2027-01-07, at 6bde593
+A second review of the same code, which looked where the first didn't. No new bug was found.
+Backspace sent as Ctrl-H is still ignored.
+
+### For the owner to decide
+Each of these was seen, worst first. None of them loses a game.
+1. **Should the ending mention `--words`?** Win `--seed 3` with the list `cat hat pan`, and it says
+   "For this city again, use --seed 3." That alone gives another city, with JAZZ where HAT was.
+   README.md says that the same words are needed, but the screen doesn't.
+2. **Should a disk error that has passed leave a warning?** In a kept game, have one sync fail, as
+   with `strace -f -o /dev/null -e inject=fsync:error=ENOSPC:when=3`. Wait eight turns and quit.
+   Above "To carry on" it prints "A file failed to close as it was dropped, so its last writes may
+   be lost. To handle that, call Disk.close." Nothing was lost: the game carries on at turn 8.
+3. **Should the marks have more contrast in 16 colors?** With `TERM=xterm` or `TERM=linux`, `x` is
+   sent as bright red on red and `+` as bright green on green, so they differ mostly by hue. The
+   light's `·` is yellow on the same yellow, and only its background shows.
+4. **Should `s` save from the help?** The help lists "s save the game", but in a game that isn't
+   kept, `s` there writes nothing and says nothing. README.md only promises it on a street and at
+   the question on quitting.
+
+### What was tried
+- **The rules and the screen, against a separate model.** It has the patrols, stares, memories and
+  pushes. Twelve kept games were won in the built program, with three lists, two of them chosen to
+  make words change often. After each of 46,902 keys, the marks, light, gaps, letters and
+  proofreaders matched. That took in 11,416 moves that raised suspicion, and 593 captures.
+- **Cities.** A scratch copy printed the 6,000 streets of seeds 100 to 1099. In the model each was
+  won without suspicion, and had a safe start and no beats that cross.
+- **Hints.** In 20 cities, each of the 1,596 on the screen named a push that the solution makes, or
+  a vowel that then completes a word.
+- **A failing disk.** A limit on file size, and injected errors for a full disk, a failed sync or
+  rename, denied access and no locks. Also slow syncs. Each failure was reported, the last good save
+  carried on, and no stray file was left.
+- **The terminal.** In tmux: Ctrl-Z, then a resize, `bg`, `fg`, `kill` and a second game on the same
+  file. Also closing the terminal, its modes after four ways of ending, other codes for the arrows
+  and Enter, six other settings of TERM, NO_COLOR, and the question on quitting at 38 by 8.
+- **A long street.** At turn 29,982 of street 6 in a kept game, `z` took 9 ms, in under 5 MB.
+- **Lists and options.** CRLF, two files joined with their byte-order marks, Hunspell's flags, a
+  word of 100,001 letters, and empty, repeated and mistaken options.
+- **Not tried:** a disk that's really full, and a user who really lacks permission.
