@@ -335,6 +335,42 @@ test "quitting doesn't call a game saved if its file has been overwritten" {
   })
 }
 
+// Starts a game that's kept in that file, and waits twice.
+fn at_turn_two(file: Str = "g.save") -> HostProcess {
+  program = launch("--seed 11 --save {file}")
+  expect press(program, "\r  ").contains("turn 2 ")
+  program
+}
+
+test "y makes a file again if it has gone since the question called the game saved" {
+  set_time_limit(120s)
+  on_a_machine(() => {
+    program = at_turn_two()
+    expect press(program, "q").contains("This game is saved.")
+    remove_file("g.save")
+    _ = press(program, "y")
+    expect last_words(program) == "To carry on, use --save g.save"
+    expect press(carry_on(program), "").contains("turn 2   seed 11")
+  })
+}
+
+test "y goes back to the street if the file has been overwritten since the question" {
+  set_time_limit(120s)
+  on_a_machine(() => {
+    program = at_turn_two()
+    names = names_here()
+    expect press(program, "q").contains("This game is saved.")
+    write_file("g.save", "notes")
+    screen = press(program, "y")
+    expect program.exit_code() is none
+    expect screen.contains("turn 2 ") and not screen.contains("Leave the city?")
+    expect bottom_row(screen) == "Not saved: something else has changed the file"
+    expect press(program, "q").contains("This game will be lost")
+    _ = press(program, "y")
+    expect last_words(program) == "" and read_file("g.save") == "notes" and names_here() == names
+  })
+}
+
 test "however a kept game is stopped, it carries on from the last turn that was shown, or later" {
   set_time_limit(120s)
   on_a_machine(() => {
