@@ -16,16 +16,16 @@ import ./words { WordList }
 
 with scenarios
 
-fn on_a_machine(scene: fn()) { scenarios.run(main.main, autostart: false, scene) }
+pub fn on_a_machine(scene: fn()) { scenarios.run(main.main, autostart: false, scene) }
 
-fn launch(arguments: Str) -> HostProcess {
+pub fn launch(arguments: Str) -> HostProcess {
   program = start_command(arguments, has_terminal: true)
   wait(1s)
   program
 }
 
 // Types the keys, gives each a tenth of a second, and returns the screen.
-fn press(program: HostProcess, keys: Str) -> Text {
+pub fn press(program: HostProcess, keys: Str) -> Text {
   program.type_text(keys)
   wait(100ms * keys.size)
   var pane = tui.Pane.new(80, 24, 0)
@@ -33,22 +33,22 @@ fn press(program: HostProcess, keys: Str) -> Text {
   pane.frame(0).text()
 }
 
-fn bottom_row(screen: Str) -> Text { screen.lines()[23].trim() }
+pub fn bottom_row(screen: Str) -> Text { screen.lines()[23].trim() }
 
 // Returns what a program that has quit printed once it had left the screen.
-fn last_words(program: HostProcess) -> Text {
+pub fn last_words(program: HostProcess) -> Text {
   expect program.exit_code() == 0
   var pane = tui.Pane.new(80, 24, 0)
   _ = pane.push(program.terminal_output().bytes)
   pane.frame(0).text().trim()
 }
 
-fn rename(from: Path, to: Path) {
+pub fn rename(from: Path, to: Path) {
   main_host().run_function(() => io.rename(from, to) catch e { panic("{e}") })
 }
 
 // Kills the program and starts it on that file again, as far as the end of the help.
-fn carry_on(program: HostProcess, file: Str = "g.save") -> HostProcess {
+pub fn carry_on(program: HostProcess, file: Str = "g.save") -> HostProcess {
   program.signal(:kill)
   again = launch("--save {file}")
   expect press(again, "").contains("Press Enter to carry on.")
@@ -336,7 +336,7 @@ test "quitting doesn't call a game saved if its file has been overwritten" {
 }
 
 // Starts a game that's kept in that file, and waits twice.
-fn at_turn_two(file: Str = "g.save") -> HostProcess {
+pub fn at_turn_two(file: Str = "g.save") -> HostProcess {
   program = launch("--seed 11 --save {file}")
   expect press(program, "\r  ").contains("turn 2 ")
   program
@@ -391,7 +391,7 @@ test "however a kept game is stopped, it carries on from the last turn that was 
   })
 }
 
-fn names_here() -> List<Text> {
+pub fn names_here() -> List<Text> {
   main_host().run_function(() => io.list_names(".") catch e { panic("{e}") })
 }
 
