@@ -26,6 +26,7 @@ None.
 13. Saving never overwrites another game, or a file that isn't a saved game.
 14. `w` never gets me caught, and never makes anyone suspicious.
 15. `w` leaves the street just as that many single waits would.
+16. If it tells me how to carry on, that file holds the game that I just left.
 
 ## Other rules
 - Suspicion never catches her in a word. It only makes that proofreader more watchful.
@@ -60,8 +61,9 @@ None.
 - The help and the ending wrap between words, at 76 columns at most. They open at their top, and
   scroll a row at a time, stopping at each end. The bottom row says what Enter does, and which ways
   there's more. "Not saved" or "Saved in" goes below that, and `s` tries a failed save again there.
-- Quitting asks first. It only says that the game is saved if the file still holds it. `y` after a
-  failed save, and Ctrl-C, don't print how to carry on.
+- Quitting asks first. It only says that the game is saved if the file still holds it, and `y` then
+  makes sure again. If that fails, it goes back to the street with "Not saved". Where the question
+  says that the game will be lost, `y` quits. That, and Ctrl-C, don't print how to carry on.
 - A change is anything that's saved, which includes the hints and why a move was refused.
 - Only the help that a carried-on game opens with says "carry on". Later it says "play", as ever.
 - If the first `s` fails, each later change tries again to make a new file.

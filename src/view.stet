@@ -120,8 +120,9 @@ pub fn show(edit app: App) {
         if app.keeping is not :saved(_) { ui.text("Press s to save it and then quit.") }
         on_key(key => {
           match key {
-            :char('y') => ui.quit()
-            :char('s') => {
+            :char('y') if app.keeping is not :saved(_) => ui.quit()
+            // The file may have gone or changed since the question called the game saved.
+            :char('y' | 's') => {
               app.save()
               if app.keeping is :saved(_) { ui.quit() } else { app.turn_to(:street) }
             }
