@@ -4,13 +4,20 @@ import server/scenarios {
   HostProcess, main_host, read_file_bytes, remove_file, set_disk_fault, write_file,
 }
 import ./game { Game }
-import ./keeping { bottom_row, carry_on, last_words, launch, on_a_machine, press }
+import ./keeping { bottom_row, carry_on, last_words, launch, names_here, on_a_machine, press }
 import ./saved_game { SavedGame }
 import ./words { WordList }
 
 with scenarios
 
-type Mishap = nothing | deleted | overwritten | replaced_by_a_game | folder_removed | disk_full
+type Mishap =
+  | nothing
+  | deleted
+  | overwritten
+  | replaced_by_a_game
+  | folder_removed
+  | disk_full
+  | disk_freed
 
 // A game on a street, and what has been done around it.
 type Run {
@@ -46,6 +53,7 @@ fn Run.suffer(edit self, mishap: Mishap) {
       @has_folder = false
     }
     :disk_full => @is_disk_full = true
+    :disk_freed => @is_disk_full = false
   }
 
   if @is_disk_full { set_disk_fault(:full, optional: true) }
@@ -97,6 +105,55 @@ test "whatever happens before or at the question, the file that quitting names h
       file = advice.strip_prefix("To carry on, use --save ") else panic("it said {advice}")
       set_disk_fault(:ok)
       expect street_on(press(carry_on(run.program, file), "")) == street
+    }
+  })
+}
+
+// Each of these tries to save, and ends on the street.
+table Typing  | keys: Str {
+  change      | "."
+  question    | ".qn"
+  help        | ".?\r"
+  s_alone     | "s"
+  s_on_street | ".s"
+  s_on_help   | ".?s\r"
+}
+
+fn Run.first_free_name(self) -> Text {
+  var name = "vowel-3.save", number = 1
+  while @others.has(name) {
+    number += 1
+    name = "vowel-3-{number}.save"
+  }
+
+  name
+}
+
+test "s saves the game whenever a file can be made, and moves it only if it has to" (
+  steps: [(Mishap, Typing); 8],
+) {
+  set_time_limit(120s)
+  on_a_machine(() => {
+    var run = Run(), turns = 1
+    at_first = names_here()
+    for (mishap, typing) in steps {
+      run.suffer(mishap)
+      if typing.keys.has('s') and not run.can_save() and not run.is_disk_full {
+        run.file = run.first_free_name()
+      }
+
+      row = bottom_row(run.press(typing.keys))
+      turns += typing.keys.count(".")
+      if row.starts_with("Not saved: ") {
+        expect not run.can_save()
+      } else {
+        expect not row.starts_with("Saved in") or row == "Saved in {run.file}"
+        contents = read_file_bytes(run.file) else panic("there's no {run.file}")
+        expect saved_game.decode(contents).game.scene.turns == turns
+      }
+
+      made = names_here().filter(name => not at_first.has(name) and not run.others.has(name))
+      expect made == [] or made == [run.file]
     }
   })
 }
