@@ -21,7 +21,7 @@ pub fn save(saved: SavedGame) -> Keeping {
   var file = Kept.lend() else numbered_file(saved.game.seed, number)
   loop {
     problem = try_saving(edit file, contents)
-    keeping: Keeping = if problem is some(it) { :failed("{it.reason}") } else { :saved(file.name) }
+    keeping = keeping_after(file, problem)
     if file.contents() is not none {
       Kept.give_back(file)
       return keeping
@@ -31,6 +31,32 @@ pub fn save(saved: SavedGame) -> Keeping {
     number += 1
     file = numbered_file(saved.game.seed, number)
   }
+}
+
+// Saves to the game's file, or if that fails, moves the game to the first free name. If that fails
+// too, the game stays with its own file.
+pub fn save_or_move(saved: SavedGame) -> Keeping {
+  var own = Kept.lend() else return save(saved)
+  problem = try_saving(edit own, saved_game.encode(saved))
+  keeping = keeping_after(own, problem)
+  if keeping is :failed(_) {
+    // While its own file is lent out, it's saved as a game that has none.
+    moved = save(saved)
+    if moved is :saved(_) { return moved }
+
+    // The new file has its name already if only the last sync failed.
+    var made = Kept.lend()
+    if edit made is some(file) {
+      as_cleanup(() => file.remove()) catch _ {}
+    }
+  }
+
+  Kept.give_back(own)
+  keeping
+}
+
+fn keeping_after(file: SaveFile, problem: Problem?) -> Keeping {
+  if problem is some(it) { :failed("{it.reason}") } else { :saved(file.name) }
 }
 
 fn numbered_file(seed: Int, number: Int) -> SaveFile {

@@ -317,8 +317,9 @@ test "while its folder is away, a game goes on and says that it isn't saved" {
     screen = press(program, ".")
     expect screen.contains("turn 1 ") and bottom_row(screen) == "Not saved: no such file or folder"
     expect bottom_row(press(program, "?")) == bottom_row(screen)
-    expect press(program, "q").contains("isn't saved") and press(program, "n") == screen
-    expect press(program, "q").contains("Press s to save") and press(program, "s") == screen
+    question = press(program, "q")
+    expect question.contains("isn't saved") and question.contains("Press s to save")
+    expect press(program, "n") == screen
     expect read_file_bytes("e/g.save") == good and refusal("e/g.save").contains("another running")
     rename("e", "d")
     expect bottom_row(press(program, ".")) == keys

@@ -51,10 +51,25 @@ pub fn SaveFile.save(edit self, take contents: List<u8>) {
   if is_there and @contents() == contents[..] {
     @check_unchanged()
   } else {
-    @replace(target, contents, is_there)
+    @replace(target, contents, is_there) catch e {
+      // If the file has changed too, that's the reason to give, since a sound disk wouldn't help.
+      if is_there {
+        @check_unchanged() catch io.Error(_) {}
+      }
+
+      fail e
+    }
   }
 
   io.sync_parent(target)
+}
+
+// Removes the file, but only if it's this game's last save.
+pub fn SaveFile.remove(edit self) {
+  claim before io.remove(_, _) { SaveFile.check_unchanged returned _ }
+
+  @check_unchanged()
+  io.remove(@path)
 }
 
 // This is `io.save`, except that the new file is locked before it gets its name. Otherwise another
@@ -112,7 +127,7 @@ fn SaveFile.check_unchanged(edit self) {
   if is_at(held.file, @path) {
     if io.read(@path) != held.contents { fail Conflict.changed }
   } else {
-    other = hold(@path)
+    other = hold(@path) catch Unusable(_) { fail Conflict.changed }
     if other.contents != held.contents { fail Conflict.changed }
     held = other
   }

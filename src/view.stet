@@ -40,9 +40,15 @@ pub fn App.to_save(self) -> SavedGame {
 
 fn App.save(edit self) { @keeping = keeper.save(@to_save()) }
 
+// Only s comes here, so no other key moves a game to another file.
 fn App.save_on_request(edit self) {
-  @save()
+  @keeping = keeper.save_or_move(@to_save())
   @has_asked_to_save = true
+}
+
+// If the save didn't work, the street says why.
+fn App.quit_if_saved(edit self) {
+  if @keeping is :saved(_) { ui.quit() } else { @turn_to(:street) }
 }
 
 // A game only counts as saved if its file still holds it, and saving again finds that out.
@@ -122,9 +128,13 @@ pub fn show(edit app: App) {
           match key {
             :char('y') if app.keeping is not :saved(_) => ui.quit()
             // The file may have gone or changed since the question called the game saved.
-            :char('y' | 's') => {
+            :char('y') => {
               app.save()
-              if app.keeping is :saved(_) { ui.quit() } else { app.turn_to(:street) }
+              app.quit_if_saved()
+            }
+            :char('s') => {
+              app.save_on_request()
+              app.quit_if_saved()
             }
             :char('n') | :escape => app.turn_to(:street)
             else => return false
