@@ -441,8 +441,15 @@ test "any key ends Saved in, and still does what it would have done" {
 test "games that press s at once each get a file of their own" {
   set_time_limit(120s)
   on_a_machine(() => {
-    programs = List.filled_by(3, _ => launch("--seed 11"))
-    for turns, program in programs { _ = press(program, "\r" + ".".repeat(turns)) }
+    // Either they aren't kept, or their own files have been overwritten.
+    are_kept = each(false, true)
+    programs =
+      List.filled_by(3, i => launch("--seed 11" + if are_kept { " --save {i}" } else { "" }))
+    for turns, program in programs {
+      _ = press(program, "\r" + ".".repeat(turns))
+      write_file("{turns}", "notes")
+    }
+
     for program in programs { program.type_text("s") }
     wait(1s)
     names = programs.map(program => "{bottom_row(press(program, "")).trim_prefix("Saved in ")}")

@@ -87,6 +87,27 @@ def a_folder_that_is_renamed():
     assert os.listdir("d") == ["g.save"]
 
 
+def a_game_that_moves():
+    os.mkdir("gone")
+    with Game("--seed", "12", "--save", "gone/g.save") as game:
+        game.press("", "Press Enter to play.")
+        game.press("\r..", "turn 2 ")
+        os.rename("gone", "away")
+        game.press(".s", "Saved in vowel-12.save")
+        carries_on("away/g.save", "turn 2 ")
+        game.press("q", "This game is saved.")
+        with open("vowel-12.save", "w") as file:
+            file.write("notes")
+        game.press("y", "Not saved: something else has changed the file")
+        game.press("sq", "This game is saved.")
+        os.remove("vowel-12-2.save")
+        game.press("y", "To carry on, use --save vowel-12-2.save")
+        assert game.process.wait(60) == 0
+    carries_on("vowel-12-2.save", "turn 3 ")
+    with open("vowel-12.save") as file:
+        assert file.read() == "notes"
+
+
 def other_kinds_of_file():
     os.symlink("d/g.save", "link")
     with Game("--save", "link") as game:
@@ -145,6 +166,7 @@ def a_thousand_long_waits():
 
 
 a_folder_that_is_renamed()
+a_game_that_moves()
 other_kinds_of_file()
 second_starts_during_saves()
 a_long_list_and_a_long_street()
