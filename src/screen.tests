@@ -34,7 +34,7 @@ fn game_on(level: Level, take list: WordList) -> Game {
   Game.of_levels(Street.all.map(_ => level), list, 0)
 }
 
-fn render(edit app: App, keys: Str, size: (Int, Int)) -> Frame {
+pub fn render(edit app: App, keys: Str, size: (Int, Int)) -> Frame {
   var session = ui.Session.new(size)
   session.send_keys(keys)
   session.render((edit provider) => with ui.View = edit provider { view.show(edit app) })
