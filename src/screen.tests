@@ -30,7 +30,7 @@ const disguises: List<Choice> = [
   Choice { key: "u", label: "U", move: :wear(:u) },
 ]
 
-fn game_on(level: Level, take list: WordList) -> Game {
+pub fn game_on(level: Level, take list: WordList) -> Game {
   Game.of_levels(Street.all.map(_ => level), list, 0)
 }
 
@@ -189,7 +189,7 @@ test "wherever she strays on a real street, the light is true, and each mark say
 }
 
 // Strays on a real street seldom meet a cage, a gate or suspicion. This crowds them all together.
-fn crowded_game(edit rng: Rng) -> Game {
+pub fn crowded_game(edit rng: Rng) -> Game {
   symbols = "..........TTTSSts#E$><^v"
   rows = List.filled_by(5, y => {
     List

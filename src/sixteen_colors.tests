@@ -1,7 +1,11 @@
 // Reads the colors that a terminal with only 16 of them is sent.
+import random
 import extra/tui { Color, Run }
+import ./city { Level }
+import ./drawings { drawn }
 import ./game { Game }
-import ./screen { render }
+import ./grid { Spot }
+import ./screen { crowded_game, game_on, render }
 import ./view { App }
 import ./words { WordList }
 
@@ -51,4 +55,58 @@ test "marks are black or white, and the light's letters and dots aren't yellow" 
     lit = on_map.filter(glyph => glyph.symbol == symbol and glyph.paper == :yellow)
     expect not lit.is_empty() and lit.all(glyph => glyph.ink != :yellow)
   }
+}
+
+table paper_of_mark(sign: Char) -> Color? {
+  '+' or '*' => Color.green
+  '?'        => Color.yellow
+  'x'        => Color.red
+  else       => none
+}
+
+// Checks all that's on a background of the game's own once the keys have been typed, and returns
+// it.
+fn expect_legible(edit app: App, keys: Str) -> List<Glyph> {
+  glyphs = glyphs_in(render(edit app, keys, (80, 24)).runs()).filter(glyph => glyph.paper != :usual)
+  for glyph in glyphs {
+    expect glyph.ink != :usual and (glyph.ink != glyph.paper or glyph.symbol == '▒')
+    if paper_of_mark(glyph.symbol) is some(paper) {
+      expect glyph.paper == paper and glyph.ink is :black | :white
+    }
+  }
+
+  glyphs
+}
+
+test "on a street, only a wall is drawn on its own color, and every mark is black or white" {
+  set_time_limit(120s)
+  var rng = random.new(1), met = Set<(Char, Color)>()
+  hints = Map.of_pairs([(Spot { x: 1, y: 1 }, u8('O')), (Spot { x: 3, y: 3 }, u8('T'))])
+  keys = "hjklhjklaiz pqn"
+  for _ in 0..30 {
+    crowded = crowded_game(edit rng)
+    level = Level { start: crowded.scene, solution: [], hints }
+    var app = App { game: game_on(level, crowded.list), page: :street, shows_hints: true }
+    for _ in 0..12 {
+      for glyph in expect_legible(edit app, "{Char(keys[rng.below(keys.size)])}") {
+        met.add((glyph.symbol, glyph.paper))
+      }
+    }
+  }
+
+  // These streets had every mark, and all that the light can fall on, both in it and out of it.
+  for sign in "+*?x(¶|".chars { expect met.any(((symbol, _)) => symbol == sign) }
+  for symbol in "T[_o:#".chars {
+    expect met.has((symbol, :yellow)) and met.has((symbol, :black))
+  }
+
+  expect met.has(('·', :yellow))
+}
+
+test "the same holds on a beat, in the help and at the ending" {
+  level = Level { start: drawn(["@$#>------", "###v", "###-", "###-"]), solution: [] }
+  var app = App { game: game_on(level, WordList.parse("cat")) }
+  (keys, symbols) = each(("\r", "╌╎"), ("", "+*?x_[|¶"), ("\rl".repeat(6), "AEIOU"))
+  glyphs = expect_legible(edit app, keys)
+  for symbol in symbols.chars { expect glyphs.any(glyph => glyph.symbol == symbol) }
 }
