@@ -27,6 +27,7 @@ None.
 14. `w` never gets me caught, and never makes anyone suspicious.
 15. `w` leaves the street just as that many single waits would.
 16. If it tells me how to carry on, that file holds the game that I just left.
+17. In 16 colors, no mark or letter is drawn on its own color.
 
 ## Other rules
 - Suspicion never catches her in a word. It only makes that proofreader more watchful.
@@ -34,6 +35,8 @@ None.
   `CAT`, then the gap, then `COT` does.
 - A user's list replaces the game's.
 - She may block a beat by pushing a letter onto it, even if that lets her by without hiding.
+- In 16 colors, every mark is black or white, and nothing but a wall is drawn on its own color. A
+  color and its bright form count as one.
 - Without color, light shows only on bare pavement, and not on a beat, a gap or a hint.
 - If she completes a word both ways, a proofreader reads and remembers the one across.
 - A proofreader sees a half circle with a radius of four cells, ahead and to both sides. Walls

@@ -7,30 +7,32 @@ import ./words { WordList }
 
 const cell_columns = 3
 
+// In 16 colors, a pale ink becomes the same color as a dark background of its hue. So whatever is
+// drawn on such a background is black or white.
+const black = Color.numbered(16)
+const white = Color.numbered(231)
+
 const wall_style = Style { color: :numbered(239) }
 const fixed_style = Style { color: :numbered(230), bold: true }
+const lit_fixed_style = Style { color: white, bold: true }
 pub const gap_style = Style { color: :numbered(84), bold: true }
 const hint_style = Style { color: :numbered(117), italic: true }
 pub const loose_style = Style { color: :numbered(215), bold: true }
-pub const goal_style = Style { color: :numbered(16), background: :numbered(213), bold: true }
+pub const goal_style = Style { color: black, background: :numbered(213), bold: true }
 const locked_style = Style { color: :numbered(213) }
-pub const her_style = Style { color: :numbered(16), background: :numbered(231), bold: true }
+pub const her_style = Style { color: black, background: white, bold: true }
 
-const caught_style = Style { color: :numbered(231), background: :numbered(160), bold: true }
+const caught_style = Style { color: white, background: :numbered(160), bold: true }
 
-pub const proofreader_style = Style {
-  color: :numbered(231),
-  background: :numbered(124),
-  bold: true,
-}
+pub const proofreader_style = Style { color: white, background: :numbered(124), bold: true }
 
-pub const staring_style = Style { color: :numbered(16), background: :numbered(220), bold: true }
+pub const staring_style = Style { color: black, background: :numbered(220), bold: true }
 const beat_style = Style { color: :numbered(131) }
 
 // The street has its own background, so that it can be read on a light terminal too.
 pub const night = Color.numbered(234)
 pub const lamplight = Color.numbered(58)
-const lamplight_style = Style { color: :numbered(143) }
+const lamplight_style = Style { color: black }
 
 data Cell { text: Text, style: Style = Style {} }
 
@@ -55,10 +57,10 @@ pub fn draw(edit frame: Frame, scene: Scene, list: WordList, hints: Map<Spot, u8
 }
 
 pub table mark_style(mark: Mark) -> Style {
-  :unseen           => Style { color: :numbered(157), background: :numbered(22) }
-  :hidden(_)        => Style { color: :numbered(16), background: :numbered(84), bold: true }
+  :unseen           => Style { color: white, background: :numbered(22) }
+  :hidden(_)        => Style { color: black, background: :numbered(84), bold: true }
   :suspicious(_, _) => staring_style
-  :caught           => Style { color: :numbered(210), background: :numbered(52) }
+  :caught           => Style { color: white, background: :numbered(52) }
 }
 
 // A mark goes on both sides of a letter, so that the letter can still be read.
@@ -118,6 +120,7 @@ fn ground(scene: Scene, spot: Spot, is_lit: Bool, list: WordList) -> Cell {
     :wall => Cell { text: "▒▒▒", style: wall_style }
     :pavement if scene.has_gap_at(spot, list) => Cell { text: " _ ", style: gap_style }
     :pavement => pavement(scene, spot, is_lit)
+    :fixed(letter) if is_lit => Cell { text: " {Char(letter)} ", style: lit_fixed_style }
     :fixed(letter) => Cell { text: " {Char(letter)} ", style: fixed_style }
     :loose(letter) => Cell { text: "[{Char(letter)}]", style: loose_style }
     :cage(vowel) => Cell { text: "|{vowel.text()}|", style: goal_style }
@@ -131,5 +134,5 @@ fn pavement(scene: Scene, spot: Spot, is_lit: Bool) -> Cell {
     return Cell { text: if reader.beat.heading.dx == 0 { " ╎ " } else { "╌╌╌" }, style: beat_style }
   }
 
-  Cell { text: if is_lit { " · " } else { "   " }, style: lamplight_style }
+  if is_lit { Cell { text: " · ", style: lamplight_style } } else { Cell { text: "   " } }
 }
