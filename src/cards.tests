@@ -44,10 +44,14 @@ test "all of the help can be read on a small screen" {
 
 test "the ending's tally, verdict and seed can be read on a small screen" {
   var player = Player(each((50, 12), (38, 8)))
+  (is_users_list, advice) =
+    each((false, "--seed 123456."), (true, "--seed 123456 and the same --words."))
+  player.app.is_users_list = is_users_list
   _ = player.press(winning_keys)
   ending = player.read_on()
   expect ending.contains("after 6 turns. You were caught 0 times, and raised suspicion 0 times.")
-  expect ending.contains("verdict: clean copy.") and ending.ends_with("use --seed 123456.")
+  expect ending.contains("verdict: clean copy.")
+  expect ending.ends_with("For this city again, use {advice}")
 }
 
 test "a failed save is on the bottom row of each card, and hides none of it" {

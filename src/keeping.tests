@@ -580,3 +580,15 @@ test "a new file that fails at either sync isn't left behind" {
     expect names_here() == names
   })
 }
+
+test "the ending of a game with a user's list asks for that list, even if it's carried on without" {
+  set_time_limit(120s)
+  on_a_machine(() => {
+    write_file("mine.txt", "cat hat pan")
+    program = launch("--seed 3 --words mine.txt --save g.save")
+    ending = press(program, "\r" + winning_keys(WordList.parse("cat hat pan"), 3))
+    expect ending.contains("For this city again, use --seed 3 and the same --words.")
+    program.signal(:kill)
+    expect press(launch("--save g.save"), "") == ending
+  })
+}
