@@ -592,3 +592,21 @@ test "the ending of a game with a user's list asks for that list, even if it's c
     expect press(launch("--save g.save"), "") == ending
   })
 }
+
+test "doing just what the ending says gives the same city again" (seed: Int) {
+  set_time_limit(120s)
+  on_a_machine(() => {
+    write_file("mine.txt", "cat dog pin")
+    (words, list) =
+      each(("", WordList.built_in()), ("--words mine.txt", WordList.parse("cat dog pin")))
+    var program = launch("--seed {seed} {words} --save g.save")
+    first_street = press(program, "\r")
+    keys = winning_keys(list, seed)
+    _ = press(program, keys[..keys.size - 1])
+    if each(false, true) { program = carry_on(program) }
+    ending = press(program, keys[keys.size - 1..]).words().list().join(" ")
+    (_, some(rest)) = ending.cut_text("For this city again, use ") else panic("there's no advice")
+    options = rest.cut('.').0.replace("and the same --words", words)
+    expect press(launch(options), "\r") == first_street
+  })
+}
