@@ -64,6 +64,8 @@ None.
 - The help and the ending wrap between words, at 76 columns at most. They open at their top, and
   scroll a row at a time, stopping at each end. The bottom row says what Enter does, and which ways
   there's more. "Not saved" or "Saved in" goes below that, and `s` tries a failed save again there.
+- The ending's advice adds "and the same --words" if the game began with a user's list, however it
+  was carried on.
 - Quitting asks first. It only says that the game is saved if the file still holds it, and `y` then
   makes sure again. If that fails, it goes back to the street with "Not saved". Where the question
   says that the game will be lost, `y` quits. That, and Ctrl-C, don't print how to carry on.

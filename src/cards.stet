@@ -97,7 +97,7 @@ fn rules() -> List<Paragraph> {
   ]
 }
 
-pub fn ending(game: Game) -> Card {
+pub fn ending(game: Game, is_users_list: Bool) -> Card {
   tally = game.tally
   vowels =
     Vowel.all.flat_map(vowel => [sample("({vowel.text()})", street_view.her_style), plain(" ")])
@@ -113,9 +113,17 @@ pub fn ending(game: Game) -> Card {
     ),
     in_parts([plain("The editor's verdict: "), bold(verdict(tally))]),
     blank,
-    in_parts([plain("For this city again, use "), plain("--seed {game.seed}.")]),
+    in_parts([plain("For this city again, use ")] + options_for(game.seed, is_users_list)),
   ]
   Card { paragraphs, prompt: "Press Enter to leave." }
+}
+
+fn options_for(seed: Int, is_users_list: Bool) -> List<Run> {
+  if is_users_list {
+    [plain("--seed {seed} "), plain("and the same --words.")]
+  } else {
+    [plain("--seed {seed}.")]
+  }
 }
 
 fn times(count: Int) -> Text { count.with_noun("time", "times") }

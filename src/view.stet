@@ -85,7 +85,7 @@ pub fn show(edit app: App) {
   }
 
   if app.game.is_won() {
-    show_card(cards.ending(app.game), app.notice(), edit app.scrolled)
+    show_card(cards.ending(app.game, app.is_users_list), app.notice(), edit app.scrolled)
     on_key(key => {
       match key {
         :enter | :char('q') => ui.quit()
