@@ -45,6 +45,15 @@ test "w or W waits ten turns if no mark changes, and each is taken back at once"
   expect turns_after(edit app, "wWz\x7f") == [10, 20, 10, 0]
 }
 
+test "Backspace takes a move back whether it's sent as 0x08 or 0x7f" {
+  var app = new_game(11)
+  start = press(edit app, "")
+  expect turns_after(edit app, "ww \x08\x7f") == [10, 20, 21, 20, 10]
+  expect press(edit app, "\x08") == start
+  waited = press(edit app, "w")
+  expect press(edit app, each("?\x08\r", "q\x08n")) == waited
+}
+
 test "single waits around a w still go back one at a time" {
   var app = new_game(11)
   expect turns_after(edit app, "  w.zzzz") == [1, 2, 12, 13, 12, 2, 1, 0]
