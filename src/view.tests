@@ -184,7 +184,8 @@ test "z does nothing on a new street, even if she restarted the last one" {
   expect screen_after(["@.$"], "lrll\rz") == screen_after(["@.$"], "ll\r")
 }
 
-test "on every page, every capital does just what its small letter does" {
+// Expects two keys to do the same on every page.
+fn expect_alike(key: Str, other: Str) {
   // These reach the street, where she can go any way and wear any vowel, the help and the ending,
   // both scrolled a little, and the question on quitting.
   rows = ["......", "@EIOU.", "$....."]
@@ -196,8 +197,16 @@ test "on every page, every capital does just what its small letter does" {
     ("llllhhhhj\r".repeat(5) + "llllhhhhjj", "leave.   more ↑↓"),
   )
   expect screen_after(rows, opening, (38, 8)).contains(sign)
-  letter = Char(u8(each(Int('a')..=Int('z'))))
-  (small, small_quits) = played(rows, "{opening}{letter}", (38, 8))
-  (capital, capital_quits) = played(rows, "{opening}{"{letter}".upper_ascii()}", (38, 8))
-  expect capital.text() == small.text() and capital_quits == small_quits
+  (frame, quits) = played(rows, "{opening}{key}", (38, 8))
+  (other_frame, other_quits) = played(rows, "{opening}{other}", (38, 8))
+  expect other_frame.text() == frame.text() and other_quits == quits
+}
+
+test "on every page, every capital does just what its small letter does" {
+  letter = "{Char(u8(each(Int('a')..=Int('z'))))}"
+  expect_alike(letter, letter.upper_ascii())
+}
+
+test "on every page, each byte for Backspace does just what z does" {
+  expect_alike("z", each("\x7f", "\x08"))
 }
