@@ -50,6 +50,7 @@ None.
 - A consonant can only be pushed onto empty pavement, and only one at a time.
 - A move that can't be made takes no turn. A move that gets her caught is allowed.
 - `w` doesn't stop for a mark whose words change while its symbol stays the same.
+- Ctrl-H is Backspace, since some terminals send it that way.
 - A `w` that's refused isn't a move, so `z` then takes back the move before it.
 - She starts each street as A, and the vowels are freed in the order E, I, O, U.
 - Taking a move back also takes back the turn and any suspicion, but a capture stays in the final

@@ -194,6 +194,7 @@ fn on_key(handle: fn(Key) -> Bool) {
   ui.intercept_keys(event => match event {
     :key(:char(letter), :plain) => handle(:char(letter.lower_ascii()))
     :key(key, :plain) => handle(key)
+    :key(:char('h'), :ctrl) => handle(:backspace)  // Some terminals send it as this.
     else => false
   })
 }
