@@ -76,9 +76,17 @@ words, so you can move it, or delete your list. You can repeat `--seed` and `--w
 they give the game's own seed and playable words.
 
 If a save fails, the game goes on and the last good save stays whole. The bottom row says "Not
-saved" and why, and each later change, or `s`, tries again. A file that isn't a saved game, is
-damaged, can't be read, written or made, or is being kept by another running game is refused with
-exit code 2, and left as it was.
+saved" and why, and each later change, or `s`, tries again. If `s` can't use the game's own file, it
+moves the game to the first free name, and leaves the old file alone. Quitting only tells you how to
+carry on once it has made sure that the file holds your game.
+
+At the start, a file that isn't a saved game, is damaged, can't be read, written or made, or is
+being kept by another running game is refused with exit code 2, and left as it was.
+
+## Limits
+- Ctrl-C ends the program without asking, so a game that isn't kept is lost.
+- "To carry on" gives the name without quotes, so add them if your shell needs them.
+- A list can't come from standard input.
 
 ## What's proved
 These are rules of the game behind the screen. Which key makes which move is only tested, and so is
@@ -130,9 +138,10 @@ ones. A seed that you give is never swapped, and its refusal names it.
 
 A save only replaces a file that has just been compared with the game's last save. The order of the
 steps is proved: the ones that compare, lock and sync all succeed before the new file gets its name,
-and a save that found the name free asks the system to replace nothing. That those steps do their
-jobs, and that every save goes through them, is only tested. A change that another program makes in
-the instant after the comparison can be missed.
+and a save that found the name free asks the system to replace nothing. If `s` fails to move a game,
+the new file is only removed after the same comparison. That those steps do their jobs, and that
+every save goes through them, is only tested. A change that another program makes in the instant
+after the comparison can be missed.
 
 ## What's only tested
 - **Saving.** Games are stopped at random and compared, screen by screen, with ones that never stop.
@@ -140,14 +149,20 @@ the instant after the comparison can be missed.
   time. A save is cut at every length, and has each byte changed to every other. With 50,000 words,
   a saved key is timed against a tenth of a second. Two saves from before there was a `w` are opened
   and compared with the games that they held.
+- **Quitting, and moving a game with `s`.** Files are deleted, overwritten and replaced, folders
+  removed and disks filled, between keys and while the question on quitting is open. The file that
+  the game names has to hold it, and no other may change.
 - **The marks on the screen.** On real streets, in crowded made-up ones and on terminals down to 38
   by 8, every mark on the map and below it is compared with what its key then does, and no other
   cell may have one, even with hints on.
 - **The light on the screen** is compared with what the proofreaders see, cell by cell. It doesn't
   show on a cell with a color of its own, such as a cage or the open gate. Without color, it shows
   only on bare pavement.
+- **16 colors.** Each character on the map, in its marks, the help and the ending is compared with
+  the background that the game gives it, and each mark has to be black or white.
 - **The help and the ending** are scrolled through on terminals down to 38 by 8, and compared word
-  for word with what a huge one shows.
+  for word with what a huge one shows. The ending's advice is followed, and has to give the same
+  first street.
 - **Old seeds.** Four seeds and lists are compared with the cities that they have always built.
 - Patrols, when and for how long a proofreader stares, that each street has its cage and a safe
   start, reading a word list, why a move was refused, that a new street has nothing to take back,
