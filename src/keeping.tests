@@ -593,9 +593,10 @@ test "the ending of a game with a user's list asks for that list, even if it's c
   })
 }
 
-test "doing just what the ending says gives the same city again" (seed: Int) {
+test "doing just what the ending says gives the same city again" {
   set_time_limit(120s)
   on_a_machine(() => {
+    seed = each(3, Int.min_value())  // The longest seed makes the advice wrap.
     write_file("mine.txt", "cat dog pin")
     (words, list) =
       each(("", WordList.built_in()), ("--words mine.txt", WordList.parse("cat dog pin")))
