@@ -75,8 +75,8 @@ None.
 - If the first `s` fails, each later change tries again to make a new file.
 - If a kept game's file has gone, the next save makes it again. If anything else has changed or
   replaced it, it's left alone, and the game is "Not saved" until that's put back or moved away, or
-  `s` moves the game. "Something else has changed the file" is the reason even if the disk fails too.
-- Wherever `s` saves, it tries the game's own file first, and if that fails for any reason, moves the
+  `s` moves the game. That change is given as the reason, even if the disk fails too.
+- Wherever `s` saves, it tries the game's own file first. If that fails for any reason, it moves the
   game to the first free name. A new file that fails isn't left behind, and the game then stays with
   its own file and gives that one's reason. No other key moves a game.
 - A FILE that can't be written is refused, as one that can't be read is. If FILE is a symbolic link,
