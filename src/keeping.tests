@@ -611,3 +611,83 @@ test "doing just what the ending says gives the same city again" {
     expect press(launch(options), "\r") == first_street
   })
 }
+
+test "Ctrl-C prints nothing, and a kept game carries on from where it was" {
+  on_a_machine(() => {
+    program = at_turn_two()
+    screen = press(program, "\x03")
+    expect program.exit_code() == 130 and screen.is_blank()
+    expect press(carry_on(program), "").contains("turn 2 ")
+  })
+}
+
+test "s moves a game that the question called saved, if its file has been overwritten since" {
+  on_a_machine(() => {
+    program = at_turn_two()
+    question = press(program, "q")
+    expect question.contains("This game is saved.") and not question.contains("Press s")
+    write_file("g.save", "notes")
+    _ = press(program, "s")
+    expect last_words(program) == "To carry on, use --save vowel-11.save"
+    expect press(carry_on(program, "vowel-11.save"), "").contains("turn 2 ")
+    expect read_file("g.save") == "notes"
+  })
+}
+
+test "if only the last sync of the first s fails, the game keeps the file that it made" {
+  on_a_machine(() => {
+    before = names_here()
+    program = launch("--seed 11")
+    _ = press(program, "\r  ")
+    set_disk_fault(:error_after(1))
+    expect bottom_row(press(program, "s")).starts_with("Not saved: ")
+    names = names_here()
+    expect names == (before + ["vowel-11.save"]).sorted()
+    set_disk_fault(:ok)
+    expect not press(program, " ").contains("Not saved") and names_here() == names
+    _ = press(program, "qy")
+    expect last_words(program) == "To carry on, use --save vowel-11.save"
+    expect press(carry_on(program, "vowel-11.save"), "").contains("turn 3 ")
+  })
+}
+
+test "-s and -w stand for --seed and --words, and a refusal says which isn't the save's own" {
+  on_a_machine(() => {
+    write_file("mine.txt", "cat hat pan")
+    write_file("other.txt", "cat hat")
+    program = launch("-s 3 -w mine.txt --save g.save")
+    street = press(program, "\r")
+    expect street.contains("seed 3") and street == press(launch("--seed 3 --words mine.txt"), "\r")
+    _ = press(program, "qy")
+    for (options, reason) in [
+      ("-s 4", "its seed is 3, which differs from --seed"),
+      ("-w other.txt", "its words differ from those of --words"),
+      ("-s 4 -w other.txt", "its seed is 3, and both --seed and --words differ from its own"),
+      ("-s 4 -w missing.txt", `can't read the word list: "missing.txt": no such file or folder`),
+    ] {
+      expect refusal("g.save", options).trim() == "vowel: can't carry on from g.save: {reason}"
+    }
+  })
+}
+
+test "a control character in the file's name isn't printed on quitting" {
+  on_a_machine(() => {
+    program = launch("--seed 11 --save 'a\tb.save'")
+    _ = press(program, "\rqy")
+    expect last_words(program) == "To carry on, use --save a\u{fffd}b.save"
+    expect names_here().has("a\tb.save")
+  })
+}
+
+test "s does nothing on the ending unless a save has failed, and q there prints nothing" {
+  set_time_limit(120s)
+  on_a_machine(() => {
+    program = launch(each("--seed 11 --save g.save", "--seed 11"))
+    ending = press(program, "\r" + winning_keys(WordList.built_in(), 11))
+    names = names_here()
+    expect ending.contains("Press Enter to leave.")
+    expect press(program, "s") == ending and names_here() == names
+    _ = press(program, "q")
+    expect last_words(program) == ""
+  })
+}

@@ -13,10 +13,13 @@ with Env = FakeEnv.new(),
   Terminal = FakeTerminal.new()
 
 // Runs the program, and returns what its screen shows once the keys have been typed.
-fn screen_after(keys: Str) -> Text {
+fn screen_after(keys: Str) -> Text { screen_after_pauses([keys]) }
+
+// Pauses after each group of keys, since Escape and a quick second key are read as one key.
+fn screen_after_pauses(groups: [Str]) -> Text {
   Stdout.out.clear()
-  Stdin.after(1s, keys)
-  Stdin.after(2s, "\x03")
+  for i, keys in groups { Stdin.after(1s * (i + 1), keys) }
+  Stdin.after(1s * (groups.size + 1), "\x03")
   expect main() == 130
   var pane = tui.Pane.new(80, 24, 0)
   _ = pane.push(Stdout.out.cut_bytes("\x1b[?1049l").0)  // This leaves the full screen.
@@ -226,4 +229,37 @@ test "capitals move her, take back, and answer the question on quitting" {
   expect screen_after("\rL.ZQ").contains("Leave the city?") and screen_after("\rL.ZQN") == screen
   Stdin.after(1s, "\rL.ZQNQY")
   expect main() == 0
+}
+
+test "Escape closes the help and the question on quitting, and does nothing on the street" {
+  run_as_written()
+  Env.arguments = ["--seed", "11"]
+  escape = "\x1b"
+  opening = screen_after(escape)
+  expect opening.contains("turn 0 ") and opening == screen_after("\r")
+  street = screen_after_pauses([escape, " "])
+  expect street.contains("turn 1 ")
+  expect screen_after_pauses([escape, " q"]).contains("Leave the city?")
+  expect screen_after_pauses([escape, " q", escape]) == street
+  expect screen_after_pauses([escape, " ", escape]) == street
+}
+
+test "the street says that she's already in a disguise, or about to be seen" {
+  run_as_written()
+  Env.arguments = ["--seed", "11"]
+  refused = screen_after("\ra")
+  expect refused.contains("turn 0 ") and refused.contains("You're already wearing that vowel.")
+  lit = screen_after("\rakk" + "l".repeat(15) + " ")
+  expect lit.contains("turn 18 ")
+  expect lit.contains("He's about to see you. Hide, or get out of the light!")
+}
+
+test "the street sends her to the cage, and then to the gate" {
+  run_as_written()
+  Env.arguments = ["--seed", "11"]
+  to_second_street = "\rkllljklllljljkllljljkklllll....lllll\r"
+  expect screen_after(to_second_street).contains("Reach the cage, and free E.")
+  freed = screen_after(to_second_street + "lllj..........klllllllkhjh....hjjjlj......jjjllljkk")
+  expect freed.contains("turn 51 ")
+  expect freed.contains("E is free! Press e for that disguise, and reach the way OUT.")
 }
