@@ -11,7 +11,7 @@ import extra/term_ui as ui
 import ./game { Game }
 import ./keeper { Kept }
 import ./save_file { SaveFile }
-import ./saved_game
+import ./saved_game { SavedGame }
 import ./view { App }
 import ./words { WordList }
 
@@ -50,9 +50,16 @@ fn run_on_screen(edit app: App) -> ui.Ending {
   ending
 }
 
+// Why the program won't start.
+data Refused { message: LogLine }
+
 fn load_words(file: cli.File?) -> WordList {
   given = file else return WordList.built_in()
-  text = io.read(given.path())
+  read_words(given.path()) catch e { fail Refused { message: "can't read the word list: {e}" } }
+}
+
+fn read_words(path: Path) -> WordList {
+  text = io.read(path)
   if words.is_utf16(text) { fail error.other("it's in UTF-16, so save it as UTF-8") }
   WordList.parse(text)
 }
@@ -66,14 +73,8 @@ fn seeds_to_try(given: Int?) -> List<Int> {
   }
 }
 
-// Why the program won't start.
-data Refused { message: LogLine }
-
 fn new_game(options: Options) -> App {
-  list = load_words(options.words) catch e {
-    fail Refused { message: "can't read the word list: {e}" }
-  }
-
+  list = load_words(options.words)
   if list.with_vowel(:a).is_empty() {
     fail Refused { message: "the word list needs a word whose only vowel is A, such as cat" }
   }
@@ -92,58 +93,50 @@ fn new_game(options: Options) -> App {
 }
 
 // Refuses a --seed or a --words that isn't the saved game's own.
-fn check_options(options: Options, game: Game, name: Str) {
-  var has_other_words = false
-  if options.words is not none {
-    list = load_words(options.words) catch e {
-      fail Refused { message: "can't carry on from {name}: can't read the word list: {e}" }
-    }
-
-    has_other_words = list.all != game.list.all
-  }
-
+fn check_options(options: Options, game: Game) {
+  has_other_words = options.words is not none and load_words(options.words).all != game.list.all
   has_other_seed = options.seed is some(seed) and seed != game.seed
-  difference: LogLine = match (has_other_seed, has_other_words) {
+  message: LogLine = match (has_other_seed, has_other_words) {
     (false, false) => return
     (true, false) => "its seed is {game.seed}, which differs from --seed"
     (false, true) => "its words differ from those of --words"
     (true, true) => "its seed is {game.seed}, and both --seed and --words differ from its own"
   }
 
-  fail Refused { message: "can't carry on from {name}: {difference}" }
+  fail Refused { message }
+}
+
+fn carried_on_game(options: Options, take saved: SavedGame, name: Str) -> App {
+  check_options(options, saved.game) catch e {
+    fail Refused { message: "can't carry on from {name}: {e.message}" }
+  }
+
+  App { ..App.of(saved), is_carried_on: true }
+}
+
+fn new_game_in(edit file: SaveFile, options: Options) -> App {
+  app = new_game(options)
+  keeper.make(edit file, app.to_save()) catch e {
+    fail Refused { message: "can't make {file.name}: {e.reason}" }
+  }
+
+  app
 }
 
 // Carries on the game that's in the file, or else starts a new one and saves it there.
 fn kept_game(options: Options, given: cli.File) -> App {
   name = given.text()
-  var file = save_file.explained(() => SaveFile.open(given.path(), name)) catch e {
+  var (file, found) = keeper.open(given.path(), name) catch e {
     fail Refused { message: "can't use {name}: {e.reason}" }
   }
 
-  var app = if file.contents() is some(contents) {
-    saved = saved_game.decode(contents) catch e {
-      fail Refused { message: "can't use {name}: {e.reason}" }
-    }
-
-    check_options(options, saved.game, name)
-    App { ..App.of(saved), is_carried_on: true }
-  } else {
-    fresh = new_game(options)
-    save_file.explained(() => file.save(saved_game.encode(fresh.to_save()))) catch e {
-      // The file has its name already if only the last sync failed.
-      if file.contents() is not none {
-        io.remove(given.path()) catch _ {}
-      }
-
-      fail Refused { message: "can't make {name}: {e.reason}" }
-    }
-
-    fresh
+  app = match take found {
+    some(saved) => carried_on_game(options, saved, name)
+    none => new_game_in(edit file, options)
   }
 
-  app.keeping = :saved(name)
   Kept.give_back(file)
-  app
+  App { ..app, keeping: :saved(name) }
 }
 
 fn opening_game(options: Options) -> App {

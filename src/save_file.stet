@@ -42,6 +42,9 @@ pub fn SaveFile.open(path: Path, name: Str) -> SaveFile {
 
 pub fn SaveFile.contents(self) -> [u8]? { (try @held).contents }
 
+// A first save can make the file and still fail, since the last sync comes after it has its name.
+pub fn SaveFile.is_made(self) -> Bool { @held is not none }
+
 // Replaces the file in one step, so that it's always whole, or makes it if it's missing.
 pub fn SaveFile.save(edit self, take contents: List<u8>) {
   // A draft would take the place of a link, and not of the file that it leads to.
