@@ -1,8 +1,9 @@
 // Reads the help and the ending as a player would, by scrolling through them.
 import extra/term_ui as ui
+import ./app { App }
 import ./city { Level, Street }
 import ./drawings { drawn }
-import ./view { App }
+import ./view
 
 // A game on a screen. Each of its streets is won by one step to the right.
 type Player { app: App, session: ui.Session }

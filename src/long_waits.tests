@@ -1,9 +1,10 @@
 // Presses w as a player would, and goes only by what the screen shows.
 import extra/term_ui as ui
+import ./app { App }
 import ./city { Level, Street }
 import ./drawings { drawn }
 import ./game { Game }
-import ./view { App }
+import ./view
 import ./words { WordList }
 
 const refusal = "It isn't safe to wait here."

@@ -8,11 +8,12 @@ import printf
 import screen_io { ScreenIo }
 import terminal
 import extra/term_ui as ui
+import ./app { App }
 import ./game { Game }
 import ./keeper { Kept }
 import ./save_file { SaveFile }
 import ./saved_game { SavedGame }
-import ./view { App }
+import ./view
 import ./words { WordList }
 
 // Sneak a lone vowel past the proofreaders by hiding in words.

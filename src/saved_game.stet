@@ -30,15 +30,25 @@ pub table Unusable | reason: LogLine {
 }
 
 pub fn encode(saved: SavedGame) -> List<u8> {
+  sealed(Record { ..without_words(saved), words: saved.game.list.spelled_out() })
+}
+
+// Compares two saves of one game. Its words never change, and there may be a million of them, so
+// this is far quicker than `!=`.
+pub fn has_changed(before: SavedGame, after: SavedGame) -> Bool {
+  without_words(before) != without_words(after)
+}
+
+fn without_words(saved: SavedGame) -> Record {
   game = saved.game
-  sealed(Record {
+  Record {
     seed: game.seed,
-    words: game.list.spelled_out(),
+    words: [],
     left_out: game.list.left_out,
     is_users_list: saved.is_users_list,
     shows_hints: saved.shows_hints,
     progress: game.progress(),
-  })
+  }
 }
 
 pub fn decode(contents: [u8]) -> SavedGame {

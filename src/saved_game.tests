@@ -1,6 +1,7 @@
 import codec
 import ./game { Action }
 import ./grid { Direction }
+import ./scene { Move }
 
 // She has restarted once, and her last move was refused.
 fn game_under_way(words: Str = "cat, hat,pan boat") -> SavedGame {
@@ -20,6 +21,15 @@ test "a game reads back as it was saved" {
   }
 
   expect saved.game.list.left_out == 1 and decode(encode(saved)) == saved
+}
+
+test "a game has changed exactly when its save would have other bytes" {
+  before = game_under_way()
+  var after = SavedGame { ..before, shows_hints: each(false, true) }
+
+  // The first is refused for the same reason as her last move, and the second for another.
+  after.game.play(each(Move.wear(:u), :wear(:a), :wait))
+  expect has_changed(before, after) == (encode(before) != encode(after))
 }
 
 test "a file that the first version saved still opens" {

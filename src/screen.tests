@@ -2,13 +2,14 @@
 import random { Rng }
 import extra/term_ui as ui
 import extra/tui { Color, Frame }
+import ./app { App }
 import ./city { Level, Street }
 import ./drawings { drawn }
 import ./game { Game }
 import ./grid { Spot }
 import ./scene { Move, Scene }
 import ./street_view
-import ./view { App }
+import ./view
 import ./words { WordList }
 
 // `label` names the move on the rows below the map.

@@ -1,12 +1,12 @@
 // Reads the colors that a terminal with only 16 of them is sent.
 import random
 import extra/tui { Color, Run }
+import ./app { App }
 import ./city { Level }
 import ./drawings { drawn }
 import ./game { Game }
 import ./grid { Spot }
 import ./screen { crowded_game, game_on, render }
-import ./view { App }
 import ./words { WordList }
 
 // A color and its bright form count as one.

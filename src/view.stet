@@ -1,10 +1,9 @@
 // What the screen shows, and what each key does.
 import extra/term_ui as ui
 import extra/tui { Frame, Key, Run, Style }
+import ./app { App }
 import ./cards { Card }
-import ./game { Game }
 import ./keeper { Keeping }
-import ./saved_game { SavedGame }
 import ./scene { Move }
 import ./status_view
 import ./street_view
@@ -14,63 +13,21 @@ const key_line = "arrows move  space wait  aeiou disguise  z undo  p hints  ? he
 // A card's text wraps here even on a wider screen, so that its rows stay easy to read.
 const widest_card = 76
 
-pub type Page = help | street | confirming_quit
-
-pub data App {
-  game: Game,
-  is_users_list: Bool = false,
-  page: Page = :help,
-  shows_hints: Bool = false,
-  // How many rows of the help or the ending have been scrolled off the top.
-  scrolled: Int = 0,
-  keeping: Keeping = :not_kept,
-  // She has just pressed s, so the bottom row says where the game went.
-  has_asked_to_save: Bool = false,
-  // A game that's carried on opens at a help that says so.
-  is_carried_on: Bool = false,
-}
-
-pub fn App.of(take saved: SavedGame) -> App {
-  App { game: saved.game, is_users_list: saved.is_users_list, shows_hints: saved.shows_hints }
-}
-
-pub fn App.to_save(self) -> SavedGame {
-  SavedGame { game: @game, is_users_list: @is_users_list, shows_hints: @shows_hints }
-}
-
-fn App.save(edit self) { @keeping = keeper.save(@to_save()) }
-
-// Only s comes here, so no other key moves a game to another file.
-fn App.save_on_request(edit self) {
-  @keeping = keeper.save_or_move(@to_save())
-  @has_asked_to_save = true
-}
-
 // If the save didn't work, the street says why.
-fn App.quit_if_saved(edit self) {
-  if @keeping is :saved(_) { ui.quit() } else { @turn_to(:street) }
-}
-
-// A game only counts as saved if its file still holds it, and saving again finds that out.
-fn App.ask_to_quit(edit self) {
-  if @keeping is :saved(_) { @save() }
-  @turn_to(:confirming_quit)
+fn quit_if_saved(edit app: App) {
+  if app.keeping is :saved(_) { ui.quit() } else { app.turn_to(:street) }
 }
 
 // Returns what the bottom row has to say about saving, on every page.
-fn App.notice(self) -> Run? {
-  match @keeping {
+fn notice_for(app: App) -> Run? {
+  match app.keeping {
     :failed(reason) => Run { text: "Not saved: {reason}", style: status_view.bad }
-    :saved(name) if @has_asked_to_save => Run { text: "Saved in {name}", style: status_view.good }
+    :saved(name) if app.has_asked_to_save => Run {
+      text: "Saved in {name}",
+      style: status_view.good,
+    }
     :saved(_) | :not_kept => none
   }
-}
-
-// Every page opens at its top.
-fn App.turn_to(edit self, page: Page) {
-  @page = page
-  @scrolled = 0
-  @is_carried_on = false
 }
 
 // This runs again after every key, so the state only changes inside a handler.
@@ -85,7 +42,7 @@ pub fn show(edit app: App) {
   }
 
   if app.game.is_won() {
-    show_card(cards.ending(app.game, app.is_users_list), app.notice(), edit app.scrolled)
+    show_card(cards.ending(app.game, app.is_users_list), notice_for(app), edit app.scrolled)
     on_key(key => {
       match key {
         :enter | :char('q') => ui.quit()
@@ -102,7 +59,7 @@ pub fn show(edit app: App) {
   match app.page {
     :help => {
       help = cards.how_to_play(app.game.list, app.is_users_list, app.is_carried_on)
-      show_card(help, app.notice(), edit app.scrolled)
+      show_card(help, notice_for(app), edit app.scrolled)
       on_key(key => {
         match key {
           :enter | :escape | :char('?') => app.turn_to(:street)
@@ -118,7 +75,6 @@ pub fn show(edit app: App) {
       street(app)
       street_keys(edit app)
     }
-    // This asks even if all is saved, since q is next to a.
     :confirming_quit => {
       street(app)
       ui.dialog("quit", "Leave the city?", () => {
@@ -129,12 +85,12 @@ pub fn show(edit app: App) {
             :char('y') if app.keeping is not :saved(_) => ui.quit()
             // The file may have gone or changed since the question called the game saved.
             :char('y') => {
-              app.save()
-              app.quit_if_saved()
+              app.make_sure_of_save()
+              quit_if_saved(edit app)
             }
             :char('s') => {
               app.save_on_request()
-              app.quit_if_saved()
+              quit_if_saved(edit app)
             }
             :char('n') | :escape => app.turn_to(:street)
             else => return false
@@ -161,12 +117,12 @@ fn street(app: App) {
   centered([status_view.message(game)])
   fitted(columns => status_view.step_marks(game.scene, game.list, columns))
   fitted(columns => status_view.disguise_marks(game.scene, game.list, columns))
-  centered([app.notice() else Run { text: key_line, style: Style { dim: true } }])
+  centered([notice_for(app) else Run { text: key_line, style: Style { dim: true } }])
 }
 
 fn street_keys(edit app: App) {
   on_key(key => {
-    before = (app.game.progress(), app.shows_hints)
+    before = app.to_save()
     match key {
       :char('q') => app.ask_to_quit()
       :char('?') => app.turn_to(:help)
@@ -180,10 +136,7 @@ fn street_keys(edit app: App) {
     }
 
     // The screen isn't drawn until this handler has returned.
-    if app.keeping is not :not_kept and before != (app.game.progress(), app.shows_hints) {
-      app.save()
-    }
-
+    app.save_if_changed(before)
     true
   })
 }

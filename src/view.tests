@@ -2,6 +2,7 @@
 import system { FakeDisk }
 import ./city { Level, Street }
 import ./drawings { drawn }
+import ./game { Game }
 import ./grid { Spot }
 import ./keeper { Kept }
 import ./words { WordList }
