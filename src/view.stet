@@ -1,17 +1,17 @@
 // What the screen shows, and what each key does.
 import extra/term_ui as ui
-import extra/tui { Frame, Key, Run, Style }
+import extra/tui { Key, Run, Style }
 import ./app { App }
-import ./cards { Card }
+import ./card_view
+import ./cards
 import ./keeper { Keeping }
+import ./keyboard { on_key }
 import ./scene { Move }
 import ./status_view
 import ./street_view
+import ./text_rows { centered, fitted }
 
 const key_line = "arrows move  space wait  aeiou disguise  z undo  p hints  ? help  q quit"
-
-// A card's text wraps here even on a wider screen, so that its rows stay easy to read.
-const widest_card = 76
 
 // If the save didn't work, the street says why.
 fn quit_if_saved(edit app: App) {
@@ -42,7 +42,7 @@ pub fn show(edit app: App) {
   }
 
   if app.game.is_won() {
-    show_card(cards.ending(app.game, app.is_users_list), notice_for(app), edit app.scrolled)
+    card_view.show(cards.ending(app.game, app.is_users_list), notice_for(app), edit app.scrolled)
     on_key(key => {
       match key {
         :enter | :char('q') => ui.quit()
@@ -59,7 +59,7 @@ pub fn show(edit app: App) {
   match app.page {
     :help => {
       help = cards.how_to_play(app.game.list, app.is_users_list, app.is_carried_on)
-      show_card(help, notice_for(app), edit app.scrolled)
+      card_view.show(help, notice_for(app), edit app.scrolled)
       on_key(key => {
         match key {
           :enter | :escape | :char('?') => app.turn_to(:street)
@@ -139,72 +139,6 @@ fn street_keys(edit app: App) {
     app.save_if_changed(before)
     true
   })
-}
-
-// Every key is read through here, so that a capital acts as its small letter. `handle` returns
-// whether it took the key. Each one that's asked costs a run of the view, so a page has few.
-fn on_key(handle: fn(Key) -> Bool) {
-  ui.intercept_keys(event => match event {
-    :key(:char(letter), :plain) => handle(:char(letter.lower_ascii()))
-    :key(key, :plain) => handle(key)
-    :key(:char('h'), :ctrl) => handle(:backspace)  // Some terminals send it as this.
-    else => false
-  })
-}
-
-// Draws the card as one block, in the middle of the screen if it fits, and otherwise scrolls it.
-// Its prompt is always at the bottom, with only a notice below it.
-fn show_card(card: Card, notice: Run?, edit scrolled: Int) {
-  ui.with_size((columns, screen_rows) => {
-    rows = card.paragraphs.flat_map(paragraph => paragraph.rows(min(columns, widest_card)))
-    room = max(screen_rows - (if notice is none { 1 } else { 2 }), 0)
-    furthest = max(rows.size - room, 0)
-    first = min(scrolled, furthest)  // The screen may have grown since she scrolled.
-    on_key(key => {
-      match key {
-        :up | :char('k') => scrolled = max(first - 1, 0)
-        :down | :char('j') => scrolled = min(first + 1, furthest)
-        else => return false
-      }
-
-      true
-    })
-
-    left = max(columns - (rows.map(row => tui.row_width(row)).max() else 0), 0) / 2
-    top = max(room - rows.size, 0) / 2
-    ui.canvas((edit frame) => {
-      for i, row in rows[first..].first_items(room) { put_text(edit frame, left, top + i, row) }
-    })
-
-    more = scroll_hint(first > 0, first < furthest)
-    centered([Run { text: card.prompt, style: Style { bold: true } }, Run { text: more }])
-    if notice is some(run) { centered([run]) }
-  })
-}
-
-table scroll_hint(has_more_above: Bool, has_more_below: Bool) -> Str {
-  false | false => ""
-  false | true  => "   more ↓"
-  true  | true  => "   more ↑↓"
-  true  | false => "   more ↑"
-}
-
-fn centered(runs: [Run]) { fitted(_ => copy runs) }
-
-// Centers a row that depends on how many columns there are.
-fn fitted(row_for: fn(Int) -> List<Run>) {
-  ui.canvas(height: :fixed(1), (edit frame) => {
-    runs = row_for(frame.columns)
-    put_text(edit frame, max(frame.columns - tui.row_width(runs), 0) / 2, 0, runs)
-  })
-}
-
-// A row that's cut off ends in an ellipsis, so that part of a number can't pass for all of it.
-fn put_text(edit frame: Frame, column: Int, row: Int, runs: [Run]) {
-  frame.put_row(column, row, runs)
-  if column + tui.row_width(runs) > frame.columns {
-    frame.put(frame.columns - 1, row, "…", Style {})
-  }
 }
 
 table move_for(key: Key) -> Move? {

@@ -1,5 +1,6 @@
 // A Session runs the view with no terminal.
 import system { FakeDisk }
+import extra/tui { Frame }
 import ./city { Level, Street }
 import ./drawings { drawn }
 import ./game { Game }
