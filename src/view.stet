@@ -1,9 +1,9 @@
-// What the screen shows, and what each key does.
+// What each page shows, and what each key does there.
 import extra/term_ui as ui
 import extra/tui { Key, Run, Style }
 import ./app { App }
 import ./card_view
-import ./cards
+import ./cards { Card }
 import ./keeper { Keeping }
 import ./keyboard { on_key }
 import ./scene { Move }
@@ -13,9 +13,15 @@ import ./text_rows { centered, fitted }
 
 const key_line = "arrows move  space wait  aeiou disguise  z undo  p hints  ? help  q quit"
 
-// If the save didn't work, the street says why.
-fn quit_if_saved(edit app: App) {
-  if app.keeping is :saved(_) { ui.quit() } else { app.turn_to(:street) }
+// This runs again after every key, so the state only changes inside a handler.
+pub fn show(edit app: App) {
+  end_saved_notice_at_any_key(edit app)
+  match app.page {
+    _ if app.game.is_won() => show_ending(edit app)
+    :help => show_help(edit app)
+    :street => show_street(edit app)
+    :confirming_quit => show_question(edit app)
+  }
 }
 
 // Returns what the bottom row has to say about saving, on every page.
@@ -30,86 +36,61 @@ fn notice_for(app: App) -> Run? {
   }
 }
 
-// This runs again after every key, so the state only changes inside a handler.
-pub fn show(edit app: App) {
-  // Any key at all ends "Saved in", and then goes on to its own handler. It would be lost on the
-  // way if this one went when it had run, so this is here for as long as the game is kept.
-  if app.keeping is not :not_kept {
-    ui.intercept_keys(_ => {
-      app.has_asked_to_save = false
-      false
-    })
-  }
-
-  if app.game.is_won() {
-    card_view.show(cards.ending(app.game, app.is_users_list), notice_for(app), edit app.scrolled)
-    on_key(key => {
-      match key {
-        :enter | :char('q') => ui.quit()
-        :char('s') if app.keeping is :failed(_) => app.save_on_request()
-        else => return false
-      }
-
-      true
-    })
-
-    return
-  }
-
-  match app.page {
-    :help => {
-      help = cards.how_to_play(app.game.list, app.is_users_list, app.is_carried_on)
-      card_view.show(help, notice_for(app), edit app.scrolled)
-      on_key(key => {
-        match key {
-          :enter | :escape | :char('?') => app.turn_to(:street)
-          :char('q') => app.ask_to_quit()
-          :char('s') if app.keeping is :failed(_) => app.save_on_request()
-          else => return false
-        }
-
-        true
-      })
-    }
-    :street => {
-      street(app)
-      street_keys(edit app)
-    }
-    :confirming_quit => {
-      street(app)
-      ui.dialog("quit", "Leave the city?", () => {
-        ui.text("{on_quitting(app.keeping)} Press y to quit, or n to stay.")
-        if app.keeping is not :saved(_) { ui.text("Press s to save it and then quit.") }
-        on_key(key => {
-          match key {
-            :char('y') if app.keeping is not :saved(_) => ui.quit()
-            // The file may have gone or changed since the question called the game saved.
-            :char('y') => {
-              app.make_sure_of_save()
-              quit_if_saved(edit app)
-            }
-            :char('s') => {
-              app.save_on_request()
-              quit_if_saved(edit app)
-            }
-            :char('n') | :escape => app.turn_to(:street)
-            else => return false
-          }
-
-          true
-        })
-      })
-    }
-  }
+// This sees every key, even one that `on_key` would ignore, and passes it on to the page.
+fn end_saved_notice_at_any_key(edit app: App) {
+  // Don't narrow this to when "Saved in" is showing. The handler would then remove itself while it
+  // was passing a key on, and the page would never get that key.
+  if app.keeping is :not_kept { return }
+  ui.intercept_keys(_ => {
+    app.has_asked_to_save = false
+    false
+  })
 }
 
-table on_quitting(keeping: Keeping) -> Str {
-  :saved(_)  => "This game is saved."
-  :failed(_) => "This game will be lost, as it isn't saved."
-  :not_kept  => "This game will be lost."
+// On any card, s only tries a failed save again. `handle` has the keys of this one.
+fn show_card(edit app: App, card: Card, handle: fn(edit App, Key) -> Bool) {
+  card_view.show(card, notice_for(app), edit app.scrolled)
+  on_key(key => {
+    match key {
+      :char('s') if app.keeping is :failed(_) => app.save_on_request()
+      else => return handle(edit app, key)
+    }
+
+    true
+  })
 }
 
-fn street(app: App) {
+fn show_help(edit app: App) {
+  help = cards.how_to_play(app.game.list, app.is_users_list, app.is_carried_on)
+  show_card(edit app, help, handle_help_key)
+}
+
+fn handle_help_key(edit app: App, key: Key) -> Bool {
+  match key {
+    :enter | :escape | :char('?') => app.turn_to(:street)
+    :char('q') => app.ask_to_quit()
+    else => return false
+  }
+
+  true
+}
+
+fn show_ending(edit app: App) {
+  show_card(edit app, cards.ending(app.game, app.is_users_list), handle_ending_key)
+}
+
+fn handle_ending_key(edit _app: App, key: Key) -> Bool {
+  if key is not :enter | :char('q') { return false }
+  ui.quit()
+  true
+}
+
+fn show_street(edit app: App) {
+  draw_street(app)
+  on_key(key => handle_street_key(edit app, key))
+}
+
+fn draw_street(app: App) {
   game = app.game
   hints = if app.shows_hints { game.level().hints } else { Map() }
   fitted(columns => status_view.heading(game, columns))
@@ -120,25 +101,23 @@ fn street(app: App) {
   centered([notice_for(app) else Run { text: key_line, style: Style { dim: true } }])
 }
 
-fn street_keys(edit app: App) {
-  on_key(key => {
-    before = app.to_save()
-    match key {
-      :char('q') => app.ask_to_quit()
-      :char('?') => app.turn_to(:help)
-      :char('z') | :backspace => app.game.take_back()
-      :char('p') => app.shows_hints = not app.shows_hints
-      :char('r') => app.game.restart_street()
-      :char('s') => app.save_on_request()
-      :char('w') => app.game.wait_for_a_change()
-      :enter => app.game.enter_next_street()
-      else => app.game.play(move_for(key) else return false)
-    }
+fn handle_street_key(edit app: App, key: Key) -> Bool {
+  before = app.to_save()
+  match key {
+    :char('q') => app.ask_to_quit()
+    :char('?') => app.turn_to(:help)
+    :char('z') | :backspace => app.game.take_back()
+    :char('p') => app.shows_hints = not app.shows_hints
+    :char('r') => app.game.restart_street()
+    :char('s') => app.save_on_request()
+    :char('w') => app.game.wait_for_a_change()
+    :enter => app.game.enter_next_street()
+    else => app.game.play(move_for(key) else return false)
+  }
 
-    // The screen isn't drawn until this handler has returned.
-    app.save_if_changed(before)
-    true
-  })
+  // The screen isn't drawn until this handler has returned.
+  app.save_if_changed(before)
+  true
 }
 
 table move_for(key: Key) -> Move? {
@@ -153,4 +132,43 @@ table move_for(key: Key) -> Move? {
   :char('u')               => Move.wear(:u)
   :char(' ') or :char('.') => Move.wait
   else                     => none
+}
+
+fn show_question(edit app: App) {
+  draw_street(app)
+  ui.dialog("quit", "Leave the city?", () => {
+    ui.text("{on_quitting(app.keeping)} Press y to quit, or n to stay.")
+    if app.keeping is not :saved(_) { ui.text("Press s to save it and then quit.") }
+    on_key(key => handle_question_key(edit app, key))
+  })
+}
+
+table on_quitting(keeping: Keeping) -> Str {
+  :saved(_)  => "This game is saved."
+  :failed(_) => "This game will be lost, as it isn't saved."
+  :not_kept  => "This game will be lost."
+}
+
+fn handle_question_key(edit app: App, key: Key) -> Bool {
+  match key {
+    :char('y') if app.keeping is not :saved(_) => ui.quit()
+    // The file may have gone or changed since the question called the game saved.
+    :char('y') => {
+      app.make_sure_of_save()
+      quit_if_saved(edit app)
+    }
+    :char('s') => {
+      app.save_on_request()
+      quit_if_saved(edit app)
+    }
+    :char('n') | :escape => app.turn_to(:street)
+    else => return false
+  }
+
+  true
+}
+
+// If the save didn't work, the street says why.
+fn quit_if_saved(edit app: App) {
+  if app.keeping is :saved(_) { ui.quit() } else { app.turn_to(:street) }
 }
