@@ -1,16 +1,15 @@
 // Reads the help and the ending as a player would, by scrolling through them.
 import extra/term_ui as ui
 import ./app { App }
-import ./city { Level, Street }
 import ./drawings { drawn }
+import ./sample_games { game_on }
 import ./view
 
 // A game on a screen. Each of its streets is won by one step to the right.
 type Player { app: App, session: ui.Session }
 
 fn Player.new(size: (Int, Int), seed: Int = 123456) -> Player {
-  levels = Street.all.map(_ => Level { start: drawn(["@$"]), solution: [] })
-  game = Game.of_levels(levels, WordList.parse("cat cot boat"), seed)
+  game = game_on(drawn(["@$"]), WordList.parse("cat cot boat"), seed)
   Player { app: App { game, is_users_list: true }, session: ui.Session.new(size) }
 }
 

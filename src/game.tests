@@ -1,10 +1,7 @@
 import random
-import ./drawings { drawn, few_words }
+import ./drawings { drawn }
 import ./grid { Direction }
-
-fn new_game() -> Game {
-  Game.new(WordList.built_in(), [1]) catch _ { panic("it wasn't built") }
-}
+import ./sample_games { game_on, seeded_game }
 
 fn Game.solve_street(edit self) {
   for move in copy @level().solution { @play(move) }
@@ -25,7 +22,7 @@ fn Game.get_caught(edit self) {
 }
 
 test "the six streets free the four vowels, and win the game" {
-  var game = new_game(), turns = 0
+  var game = seeded_game(1), turns = 0
   for street in Street.all {
     expect game.street == street and not game.is_won()
     game.solve_street()
@@ -38,7 +35,7 @@ test "the six streets free the four vowels, and win the game" {
 }
 
 test "she can't move on early, or go back into a street that she has finished" {
-  var game = new_game()
+  var game = seeded_game(1)
   game.enter_next_street()
   expect game.street == :preface
   game.solve_street()
@@ -48,7 +45,7 @@ test "she can't move on early, or go back into a street that she has finished" {
 }
 
 test "a capture can be taken back or the street restarted, but it stays in the tally" {
-  var game = new_game()
+  var game = seeded_game(1)
   game.get_caught()
   expect game.scene.outcome == :caught and game.tally.catches == 1
   game.take_back()
@@ -59,7 +56,7 @@ test "a capture can be taken back or the street restarted, but it stays in the t
 
 test "taking back each move restores the street as it was" (moves: List<Move>) {
   set_time_limit(120s)
-  var game = new_game(), past = List<Scene>()
+  var game = seeded_game(1), past = List<Scene>()
   for move in moves {
     before = copy game.scene
     game.play(move)
@@ -73,16 +70,13 @@ test "taking back each move restores the street as it was" (moves: List<Move>) {
 }
 
 // A push, a cage, suspicion, capture and the gate are all within a few moves of her.
-fn crowded_game() -> Game {
-  start = drawn(["$Os..", "C@T.<", "....."])
-  Game.of_levels(Street.all.map(_ => Level { start, solution: [] }), few_words(), 0)
-}
+fn eventful_game() -> Game { game_on(drawn(["$Os..", "C@T.<", "....."])) }
 
 test "whatever she does, taking back goes through every scene that she has had on this street" (
   seed: u32,
 ) {
   moves: List<Move> = [:wait, :wear(:a), :wear(:o)] + Direction.all.map(way => Move.step(way))
-  var game = crowded_game(), past = List<Scene>(), catches = 0, rng = random.new(seed)
+  var game = eventful_game(), past = List<Scene>(), catches = 0, rng = random.new(seed)
   for _ in 0..200 {
     before = copy game.scene
     is_open = before.outcome is not :escaped
@@ -119,7 +113,7 @@ test "whatever she does, taking back goes through every scene that she has had o
 
 test "a city that's given a game's progress is that game, whatever she has done" (seed: u32) {
   moves: List<Move> = [:wait, :wear(:a), :wear(:o)] + Direction.all.map(way => Move.step(way))
-  var game = crowded_game(), rng = random.new(seed)
+  var game = eventful_game(), rng = random.new(seed)
   for _ in 0..200 {
     match rng.below(11) {
       0 => game.restart_street()
@@ -129,30 +123,26 @@ test "a city that's given a game's progress is that game, whatever she has done"
       else => game.play(moves[rng.below(moves.size)])
     }
 
-    expect crowded_game().with_progress(game.progress()) == game
+    expect eventful_game().with_progress(game.progress()) == game
   }
 }
 
 test "progress with a move that can't be made is refused, even one that a restart set aside" {
-  game = crowded_game()
+  game = eventful_game()
   actions: List<Action> = [:single(:wear(:u))]
   expect game.with_progress(Progress { ..game.progress(), actions }) is none
   expect game.with_progress(Progress { ..game.progress(), abandoned: [Frozen.of(actions)] }) is none
 }
 
 test "progress with a long wait that goes on past her capture is refused" {
-  game = crowded_game()
+  game = eventful_game()
   actions: List<Action> = [:single(:step(:down)), :long_wait(10)]
   expect game.with_progress(Progress { ..game.progress(), actions: copy actions[..1] }) is not none
   expect game.with_progress(Progress { ..game.progress(), actions }) is none
 }
 
 test "each turn of a long wait counts in the tally" {
-  var game = Game.of_levels(
-    Street.all.map(_ => Level { start: drawn(["@$"]), solution: [] }),
-    few_words(),
-    0,
-  )
+  var game = game_on(drawn(["@$"]))
   game.wait_for_a_change()
   game.play(:step(:right))
   expect game.tally == Tally { turns: 11 }

@@ -1,25 +1,15 @@
 // Presses w as a player would, and goes only by what the screen shows.
 import extra/term_ui as ui
 import ./app { App }
-import ./city { Level, Street }
+import ./city { Street }
 import ./drawings { drawn }
 import ./game { Game }
+import ./sample_games { game_on, game_partway_along, seeded_game }
 import ./view
-import ./words { WordList }
 
 const refusal = "It isn't safe to wait here."
 
-fn new_game(seed: Int) -> App {
-  App {
-    game: Game.new(WordList.built_in(), [seed]) catch _ { panic("it wasn't built") },
-    page: :street,
-  }
-}
-
-fn game_on(rows: [Str]) -> App {
-  levels = Street.all.map(_ => Level { start: drawn(rows), solution: [] })
-  App { game: Game.of_levels(levels, drawings.few_words(), 0), page: :street }
-}
+fn on_street(take game: Game) -> App { App { game, page: :street } }
 
 // Returns the screen once the keys have been typed.
 fn press(edit app: App, keys: Str) -> Text {
@@ -42,12 +32,12 @@ fn mark_on(screen: Str, label: Str) -> Text? {
 }
 
 test "w or W waits ten turns if no mark changes, and each is taken back at once" {
-  var app = new_game(11)
+  var app = on_street(seeded_game(11))
   expect turns_after(edit app, "wWz\x7f") == [10, 20, 10, 0]
 }
 
 test "Backspace takes a move back whether it's sent as 0x08 or 0x7f" {
-  var app = new_game(11)
+  var app = on_street(seeded_game(11))
   start = press(edit app, "")
   expect turns_after(edit app, "ww \x08\x7f") == [10, 20, 21, 20, 10]
   expect press(edit app, "\x08") == start
@@ -56,12 +46,12 @@ test "Backspace takes a move back whether it's sent as 0x08 or 0x7f" {
 }
 
 test "single waits around a w still go back one at a time" {
-  var app = new_game(11)
+  var app = on_street(seeded_game(11))
   expect turns_after(edit app, "  w.zzzz") == [1, 2, 12, 13, 12, 2, 1, 0]
 }
 
 test "w stops at each change while she hides, and takes no turn at the gate" {
-  var app = new_game(11)
+  var app = on_street(seeded_game(11))
   hidden = press(edit app, "kllljklllljljkllljljkklllll")
   expect turn_on(hidden) == 27 and hidden.contains("hidden in FLAG")
   expect mark_on(hidden, "←") == "x" and mark_on(hidden, "→") == "x"
@@ -77,7 +67,7 @@ test "w stops at each change while she hides, and takes no turn at the gate" {
 }
 
 test "w stops when a step stops being safe" {
-  var app = new_game(11)
+  var app = on_street(seeded_game(11))
   before = press(edit app, "kk" + "l".repeat(13))
   waited = press(edit app, "w")
   expect turn_on(before) == 15 and mark_on(before, "→") != "x"
@@ -86,7 +76,7 @@ test "w stops when a step stops being safe" {
 }
 
 test "w stops short of a capture and is then refused, though space isn't" {
-  var app = new_game(11)
+  var app = on_street(seeded_game(11))
   expect turn_on(press(edit app, "kk" + "l".repeat(15))) == 17
   waited = press(edit app, "w")
   expect turn_on(waited) == 18 and mark_on(waited, "wait") == "x" and not waited.contains("Caught")
@@ -99,7 +89,7 @@ test "w stops short of a capture and is then refused, though space isn't" {
 }
 
 test "z after a refused w takes back the one before it, and the message goes" {
-  var app = new_game(3)
+  var app = on_street(seeded_game(3))
   before = press(edit app, "hhhhkhhhkkhh")
   waited = press(edit app, "w")
   expect turn_on(before) == 12 and turn_on(waited) == 17
@@ -111,7 +101,7 @@ test "z after a refused w takes back the one before it, and the message goes" {
 
 test "however often w is pressed, it stops short of making him suspicious" {
   // He reads CAT and walks away, and behind his back she turns it into COT.
-  var app = game_on(["@O#......", "C.T.----<"])
+  var app = on_street(game_on(drawn(["@O#......", "C.T.----<"])))
   expect press(edit app, "lj     o").contains("hidden in COT")
   var by_space = copy app
   var first = press(edit by_space, "")
@@ -124,7 +114,8 @@ test "however often w is pressed, it stops short of making him suspicious" {
 
 test "the refusal stays for just as long as That way is blocked does" {
   keys = each("p", "x", "?\r", "qn", "\r", "h", " ", "z", "r", "zz")
-  var unsafe = game_on(["@.....<"]), blocked = game_on(["@.....<"])
+  var unsafe = on_street(game_on(drawn(["@.....<"])))
+  var blocked = on_street(game_on(drawn(["@.....<"])))
   expect press(edit unsafe, "llw").contains(refusal)
   expect press(edit blocked, "llk").contains("That way is blocked.")
   expect press(edit unsafe, keys).contains(refusal)
@@ -132,17 +123,17 @@ test "the refusal stays for just as long as That way is blocked does" {
 }
 
 test "a w that's set aside by a restart comes back as one move" {
-  var app = game_on(["@."])
+  var app = on_street(game_on(drawn(["@."])))
   expect turns_after(edit app, ".wwrwzzzzz") == [1, 11, 21, 0, 10, 0, 21, 11, 1, 0]
 }
 
 test "the ending counts every turn of a w, but not of one that was taken back" {
-  var app = game_on(["@$"])
+  var app = on_street(game_on(drawn(["@$"])))
   expect press(edit app, "wwz" + "l\r".repeat(5) + "wl").contains("after 26 turns")
 }
 
 test "w does nothing on the help, or at the question on quitting" {
-  var app = game_on(["@."])
+  var app = on_street(game_on(drawn(["@."])))
   expect turn_on(press(edit app, each("?w\r", "qwn"))) == 0
 }
 
@@ -169,11 +160,7 @@ test "wherever she strays on a real street, w does what a watchful player does w
   strays: [u8; 6],
 ) {
   set_time_limit(120s)
-  list = WordList.built_in()
-  level = city.build(street, list, seed)
-  var game = Game.of_levels(Street.all.map(_ => level), list, 0)
-  for move in level.solution[..level.solution.size * progress / 256] { game.play(move) }
-  var app = App { game, page: :street }
+  var app = on_street(game_partway_along(street, seed, progress))
   keys = "hjklaeiow"
   for stray in strays {
     before = press(edit app, "{Char(keys[stray % keys.size])}")

@@ -1,6 +1,7 @@
 import codec
 import ./game { Action }
 import ./grid { Direction }
+import ./sample_games { seeded_game }
 import ./scene { Move }
 
 // She has restarted once, and her last move was refused.
@@ -101,7 +102,7 @@ test "a file from before long waits keeps its street, its tally and all that cou
 }
 
 test "long waits, and one that was refused, read back as they were saved" {
-  var game = Game.new(WordList.built_in(), [11]) catch _ { panic("it wasn't built") }
+  var game = seeded_game(11)
   game.wait_for_a_change()
   game.restart_street()
   for way in [Direction.up, :up] + List.filled(15, Direction.right) { game.play(:step(way)) }

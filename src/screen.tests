@@ -1,12 +1,13 @@
 // Reads whole screens as a player would, and compares them with what the keys then do.
-import random { Rng }
+import random
 import extra/term_ui as ui
 import extra/tui { Color, Frame }
 import ./app { App }
-import ./city { Level, Street }
+import ./city { Street }
 import ./drawings { drawn }
 import ./game { Game }
 import ./grid { Spot }
+import ./sample_games { crowded_game, game_on, game_partway_along }
 import ./scene { Move, Scene }
 import ./street_view
 import ./view
@@ -30,10 +31,6 @@ const disguises: List<Choice> = [
   Choice { key: "o", label: "O", move: :wear(:o) },
   Choice { key: "u", label: "U", move: :wear(:u) },
 ]
-
-pub fn game_on(level: Level, take list: WordList) -> Game {
-  Game.of_levels(Street.all.map(_ => level), list, 0)
-}
 
 pub fn render(edit app: App, keys: Str, size: (Int, Int)) -> Frame {
   var session = ui.Session.new(size)
@@ -158,11 +155,7 @@ fn expect_true_light(game: Game) {
 
 test "the light stops at a corner, and she's caught just where it was" {
   start = drawn([".>....", "###...", "###..@"])
-  var app = App {
-    game: game_on(Level { start, solution: [] }, WordList.parse("cat")),
-    page: :street,
-  }
-
+  var app = App { game: game_on(start, WordList.parse("cat")), page: :street }
   rows = render(edit app, "", (80, 24)).text().lines()
   expect rows[1].starts_with("      ¶> ·  ·  ·  · ▒")
   expect rows[2].starts_with("  ▒▒▒▒▒▒▒▒▒    ·  x ▒")
@@ -177,33 +170,13 @@ test "wherever she strays on a real street, the light is true, and each mark say
   strays: [Move; 8],
 ) {
   set_time_limit(120s)
-  list = WordList.built_in()
-  level = city.build(street, list, seed)
-  var game = game_on(level, list)
-  for move in level.solution[..level.solution.size * progress / 256] { game.play(move) }
+  var game = game_partway_along(street, seed, progress)
   for move in strays {
     _ = expect_true_marks(game)
     expect_true_light(game)
     game.play(move)
     if game.scene.outcome is :caught { game.take_back() }
   }
-}
-
-// Strays on a real street seldom meet a cage, a gate or suspicion. This crowds them all together.
-pub fn crowded_game(edit rng: Rng) -> Game {
-  symbols = "..........TTTSSts#E$><^v"
-  rows = List.filled_by(5, y => {
-    List
-      .filled_by(5, x => if (x, y) == (2, 2) {
-        "@"
-      } else {
-        "{Char(symbols[rng.below(symbols.size)])}"
-      })
-      .join("")
-  })
-
-  start = drawn(rows.map(row => row[..]), freed: [:i])
-  game_on(Level { start, solution: [] }, WordList.parse("at it as is ta ti sat sit set tat tit"))
 }
 
 test "in a crowded corner, every kind of move shows every kind of mark, and each is true" {
@@ -232,7 +205,7 @@ test "in a crowded corner, every kind of move shows every kind of mark, and each
 
 test "the hint for an X doesn't look like the mark for being caught" {
   hints = Map.of_pairs([(Spot { x: 4, y: 0 }, u8('X'))])
-  game = game_on(Level { start: drawn(["@.B..."]), solution: [], hints }, WordList.parse("box"))
+  game = game_on(drawn(["@.B..."]), WordList.parse("box"), hints: hints)
   var app = App { game, page: :street }
   expect render(edit app, "p", (80, 24)).text().lines()[1].starts_with("  (A) +  B    :X:   ▒")
 }
@@ -244,15 +217,13 @@ test "no hint for any letter covers a mark, or passes for one" {
     for x in 0..grid.width { hints[Spot { x, y }] = letter }
   }
 
-  crowded = crowded_game(edit rng)
-  game = game_on(Level { start: crowded.scene, solution: [], hints }, crowded.list)
-  _ = expect_true_marks(game, shows_hints: true)
+  _ = expect_true_marks(crowded_game(edit rng, hints), shows_hints: true)
 }
 
 // She's in B_LLS with every vowel free, and he has just read BALLS.
 fn four_suspicious_disguises() -> Game {
   start = drawn(["......", "B@LLS<", "......"], freed: [:e, :i, :o, :u])
-  var game = game_on(Level { start, solution: [] }, WordList.parse("balls bells bills bolls bulls"))
+  var game = game_on(start, WordList.parse("balls bells bills bolls bulls"))
   game.play(:wait)
   game.play(:wait)
   game
@@ -281,6 +252,6 @@ test "every mark is shown on a small screen, wherever the street has scrolled to
   var drawing = List.filled(grid.height, ".".repeat(grid.width))
   x = rng.below(grid.width)
   drawing[rng.below(grid.height)] = ".".repeat(x) + "@" + ".".repeat(grid.width - x - 1)
-  open = Level { start: drawn(drawing.map(row => row[..])), solution: [] }
+  open = drawn(drawing.map(row => row[..]))
   _ = expect_true_marks(game_on(open, WordList.parse("cat")), (columns, rows))
 }

@@ -2,11 +2,10 @@
 import random
 import extra/tui { Color, Run }
 import ./app { App }
-import ./city { Level }
 import ./drawings { drawn }
-import ./game { Game }
 import ./grid { Spot }
-import ./screen { crowded_game, game_on, render }
+import ./sample_games { crowded_game, game_on, seeded_game }
+import ./screen { render }
 import ./words { WordList }
 
 // A color and its bright form count as one.
@@ -37,7 +36,7 @@ fn glyphs_in(rows: [List<Run>]) -> List<Glyph> {
 }
 
 test "marks are black or white, and the light's letters and dots aren't yellow" {
-  var app = App { game: Game.new(WordList.built_in(), [11]), page: :street }
+  var app = App { game: seeded_game(11), page: :street }
   frame = render(edit app, "kk" + "l".repeat(15) + "w", (80, 24))
   expect frame.text().contains("turn 18 ")
   rows = frame.runs()
@@ -84,9 +83,7 @@ test "on a street, only a wall is drawn on its own color, and every mark is blac
   hints = Map.of_pairs([(Spot { x: 1, y: 1 }, u8('O')), (Spot { x: 3, y: 3 }, u8('T'))])
   keys = "hjklhjklaiz pqn"
   for _ in 0..30 {
-    crowded = crowded_game(edit rng)
-    level = Level { start: crowded.scene, solution: [], hints }
-    var app = App { game: game_on(level, crowded.list), page: :street, shows_hints: true }
+    var app = App { game: crowded_game(edit rng, hints), page: :street, shows_hints: true }
     for _ in 0..12 {
       for glyph in expect_legible(edit app, "{Char(keys[rng.below(keys.size)])}") {
         met.add((glyph.symbol, glyph.paper))
@@ -104,8 +101,8 @@ test "on a street, only a wall is drawn on its own color, and every mark is blac
 }
 
 test "the same holds on a beat, in the help and at the ending" {
-  level = Level { start: drawn(["@$#>------", "###v", "###-", "###-"]), solution: [] }
-  var app = App { game: game_on(level, WordList.parse("cat")) }
+  start = drawn(["@$#>------", "###v", "###-", "###-"])
+  var app = App { game: game_on(start, WordList.parse("cat")) }
   (keys, symbols) = each(("\r", "╌╎"), ("", "+*?x_[|¶"), ("\rl".repeat(6), "AEIOU"))
   glyphs = expect_legible(edit app, keys)
   for symbol in symbols.chars { expect glyphs.any(glyph => glyph.symbol == symbol) }

@@ -1,18 +1,16 @@
 // A Session runs the view with no terminal.
 import system { FakeDisk }
 import extra/tui { Frame }
-import ./city { Level, Street }
 import ./drawings { drawn }
-import ./game { Game }
 import ./grid { Spot }
 import ./keeper { Kept }
+import ./sample_games { game_on }
 import ./words { WordList }
 
 // Plays a game whose streets are all this drawing. Returns the screen, and whether it has quit.
 fn played(rows: [Str], keys: Str, size: (Int, Int)) -> (Frame, Bool) {
   hints = Map.of_pairs([(Spot { x: 4, y: 0 }, u8('O'))])
-  levels = Street.all.map(_ => Level { start: drawn(rows), solution: [], hints })
-  game = Game.of_levels(levels, WordList.parse("cat cot dog"), 123456)
+  game = game_on(drawn(rows), WordList.parse("cat cot dog"), 123456, hints)
   var app = App { game, page: :street }, session = ui.Session.new(size)
   session.send_keys(keys)
   frame = with Kept = keeper.Slot {}, Fs, Disk, FileInfo, FileControl = FakeDisk.new() {
