@@ -1,16 +1,15 @@
 // Reads whole screens as a player would, and compares them with what the keys then do.
 import random
-import extra/term_ui as ui
 import extra/tui { Color, Frame }
 import ./app { App }
 import ./city { Street }
 import ./drawings { drawn }
 import ./game { Game }
 import ./grid { Spot }
+import ./player { Player }
 import ./sample_games { crowded_game, game_on, game_partway_along }
 import ./scene { Move, Scene }
 import ./street_view
-import ./view
 import ./words { WordList }
 
 // `label` names the move on the rows below the map.
@@ -32,20 +31,14 @@ const disguises: List<Choice> = [
   Choice { key: "u", label: "U", move: :wear(:u) },
 ]
 
-pub fn render(edit app: App, keys: Str, size: (Int, Int)) -> Frame {
-  var session = ui.Session.new(size)
-  session.send_keys(keys)
-  session.render((edit provider) => with ui.View = edit provider { view.show(edit app) })
-}
-
 // What a key turned out to do, as the sign and the words that should have foretold it.
 data Truth { sign: Text, words: Text = "" }
 
 // Presses the key in a copy of the game. Returns none if that takes no turn.
 fn truth_of(game: Game, key: Str) -> Truth? {
-  var app = App { game, page: :street }
-  _ = render(edit app, key, (1, 1))
-  (before, after) = (game.scene, app.game.scene)
+  var player = Player.on_street(game, (1, 1))
+  _ = player.press(key)
+  (before, after) = (game.scene, player.app.game.scene)
   if after.turns == before.turns { return none }
   if after.outcome is :caught { return Truth { sign: "x" } }
   word = after.word(game.list) else return Truth { sign: "+" }
@@ -96,10 +89,9 @@ fn expect_true_marks(
   size: (Int, Int) = (80, 24),
   shows_hints: Bool = false,
 ) -> List<(Move, Text)> {
-  var app = App { game, page: :street, shows_hints }, met = List<(Move, Text)>()
-  frame = render(edit app, "", size)
+  frame = Player(App { game, page: :street, shows_hints }, size).frame_after("")
   scene = game.scene
-  var unmarked = cells_on(frame, scene)
+  var unmarked = cells_on(frame, scene), met = List<(Move, Text)>()
   for (row, choices) in [(frame.rows - 3, steps_and_wait), (frame.rows - 2, disguises)] {
     var full = List<Text>(), brief = List<Text>()
     for choice in choices {
@@ -138,8 +130,7 @@ fn backgrounds(frame: Frame) -> List<List<Color>> {
 // a color of their own: hers, his, a mark's, a cage's and the open gate's.
 fn expect_true_light(game: Game) {
   scene = game.scene
-  var app = App { game, page: :street }
-  frame = render(edit app, "", (80, 24))
+  frame = Player.on_street(game).frame_after("")
   colors = backgrounds(frame)
   for spot, cell in cells_on(frame, scene) {
     has_own_color = cell == "OUT" or "(¶+*?x|".chars.any(sign => cell.contains("{sign}"))
@@ -154,13 +145,12 @@ fn expect_true_light(game: Game) {
 }
 
 test "the light stops at a corner, and she's caught just where it was" {
-  start = drawn([".>....", "###...", "###..@"])
-  var app = App { game: game_on(start, WordList.parse("cat")), page: :street }
-  rows = render(edit app, "", (80, 24)).text().lines()
+  game = game_on(drawn([".>....", "###...", "###..@"]), WordList.parse("cat"))
+  rows = Player.on_street(game).press("").lines()
   expect rows[1].starts_with("      ¶> ·  ·  ·  · ▒")
   expect rows[2].starts_with("  ▒▒▒▒▒▒▒▒▒    ·  x ▒")
   expect rows[3].starts_with("  ▒▒▒▒▒▒▒▒▒    + (A)▒")
-  expect truth_of(app.game, "k")?.sign == "x" and truth_of(app.game, "h")?.sign == "+"
+  expect truth_of(game, "k")?.sign == "x" and truth_of(game, "h")?.sign == "+"
 }
 
 test "wherever she strays on a real street, the light is true, and each mark says what its key does" (
@@ -206,8 +196,7 @@ test "in a crowded corner, every kind of move shows every kind of mark, and each
 test "the hint for an X doesn't look like the mark for being caught" {
   hints = Map.of_pairs([(Spot { x: 4, y: 0 }, u8('X'))])
   game = game_on(drawn(["@.B..."]), WordList.parse("box"), hints: hints)
-  var app = App { game, page: :street }
-  expect render(edit app, "p", (80, 24)).text().lines()[1].starts_with("  (A) +  B    :X:   ▒")
+  expect Player.on_street(game).press("p").lines()[1].starts_with("  (A) +  B    :X:   ▒")
 }
 
 test "no hint for any letter covers a mark, or passes for one" {
@@ -230,9 +219,9 @@ fn four_suspicious_disguises() -> Game {
 }
 
 test "a row of marks that's too long for the screen leaves out its words, and none of its marks" {
-  var app = App { game: four_suspicious_disguises(), page: :street }
-  expect render(edit app, "", (80, 24)).text().lines()[22].trim() == "E  ?   I  ?   O  ?   U  ?"
-  expect render(edit app, "", (96, 24)).text().lines()[22].ends_with("U  ? BULLS, was BALLS")
+  game = four_suspicious_disguises()
+  expect Player.on_street(game).press("").lines()[22].trim() == "E  ?   I  ?   O  ?   U  ?"
+  expect Player.on_street(game, (96, 24)).press("").lines()[22].ends_with("U  ? BULLS, was BALLS")
 }
 
 // This is the least that has room for her neighbors, and for a row of five marks without words.

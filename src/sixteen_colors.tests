@@ -4,8 +4,8 @@ import extra/tui { Color, Run }
 import ./app { App }
 import ./drawings { drawn }
 import ./grid { Spot }
+import ./player { Player }
 import ./sample_games { crowded_game, game_on, seeded_game }
-import ./screen { render }
 import ./words { WordList }
 
 // A color and its bright form count as one.
@@ -36,8 +36,7 @@ fn glyphs_in(rows: [List<Run>]) -> List<Glyph> {
 }
 
 test "marks are black or white, and the light's letters and dots aren't yellow" {
-  var app = App { game: seeded_game(11), page: :street }
-  frame = render(edit app, "kk" + "l".repeat(15) + "w", (80, 24))
+  frame = Player.on_street(seeded_game(11)).frame_after("kk" + "l".repeat(15) + "w")
   expect frame.text().contains("turn 18 ")
   rows = frame.runs()
   for glyphs in [glyphs_in(rows[1..20]), glyphs_in(rows[21..22])] {
@@ -65,8 +64,8 @@ table paper_of_mark(sign: Char) -> Color? {
 
 // Checks all that's on a background of the game's own once the keys have been typed, and returns
 // it.
-fn expect_legible(edit app: App, keys: Str) -> List<Glyph> {
-  glyphs = glyphs_in(render(edit app, keys, (80, 24)).runs()).filter(glyph => glyph.paper != :usual)
+fn expect_legible(edit player: Player, keys: Str) -> List<Glyph> {
+  glyphs = glyphs_in(player.frame_after(keys).runs()).filter(glyph => glyph.paper != :usual)
   for glyph in glyphs {
     expect glyph.ink != :usual and (glyph.ink != glyph.paper or glyph.symbol == '▒')
     if paper_of_mark(glyph.symbol) is some(paper) {
@@ -83,9 +82,10 @@ test "on a street, only a wall is drawn on its own color, and every mark is blac
   hints = Map.of_pairs([(Spot { x: 1, y: 1 }, u8('O')), (Spot { x: 3, y: 3 }, u8('T'))])
   keys = "hjklhjklaiz pqn"
   for _ in 0..30 {
-    var app = App { game: crowded_game(edit rng, hints), page: :street, shows_hints: true }
+    var player =
+      Player(App { game: crowded_game(edit rng, hints), page: :street, shows_hints: true })
     for _ in 0..12 {
-      for glyph in expect_legible(edit app, "{Char(keys[rng.below(keys.size)])}") {
+      for glyph in expect_legible(edit player, "{Char(keys[rng.below(keys.size)])}") {
         met.add((glyph.symbol, glyph.paper))
       }
     }
@@ -102,8 +102,8 @@ test "on a street, only a wall is drawn on its own color, and every mark is blac
 
 test "the same holds on a beat, in the help and at the ending" {
   start = drawn(["@$#>------", "###v", "###-", "###-"])
-  var app = App { game: game_on(start, WordList.parse("cat")) }
+  var player = Player(App { game: game_on(start, WordList.parse("cat")) })
   (keys, symbols) = each(("\r", "╌╎"), ("", "+*?x_[|¶"), ("\rl".repeat(6), "AEIOU"))
-  glyphs = expect_legible(edit app, keys)
+  glyphs = expect_legible(edit player, keys)
   for symbol in symbols.chars { expect glyphs.any(glyph => glyph.symbol == symbol) }
 }

@@ -1,27 +1,26 @@
-// A Session runs the view with no terminal.
+// Presses keys on each page, and reads what the screen then shows.
 import system { FakeDisk }
-import extra/tui { Frame }
 import ./drawings { drawn }
 import ./grid { Spot }
 import ./keeper { Kept }
+import ./player { Player }
 import ./sample_games { game_on }
 import ./words { WordList }
 
 // Plays a game whose streets are all this drawing. Returns the screen, and whether it has quit.
-fn played(rows: [Str], keys: Str, size: (Int, Int)) -> (Frame, Bool) {
+fn played(rows: [Str], keys: Str, size: (Int, Int)) -> (Text, Bool) {
   hints = Map.of_pairs([(Spot { x: 4, y: 0 }, u8('O'))])
   game = game_on(drawn(rows), WordList.parse("cat cot dog"), 123456, hints)
-  var app = App { game, page: :street }, session = ui.Session.new(size)
-  session.send_keys(keys)
-  frame = with Kept = keeper.Slot {}, Fs, Disk, FileInfo, FileControl = FakeDisk.new() {
-    session.render((edit provider) => with ui.View = edit provider { show(edit app) })
+  var player = Player.on_street(game, size)
+  screen = with Kept = keeper.Slot {}, Fs, Disk, FileInfo, FileControl = FakeDisk.new() {
+    player.press(keys)
   }
 
-  (frame, session.has_quit())
+  (screen, player.session.has_quit())
 }
 
 fn screen_after(rows: [Str], keys: Str, size: (Int, Int) = (80, 24)) -> Text {
-  played(rows, keys, size).0.text()
+  played(rows, keys, size).0
 }
 
 test "the arrows and h, j, k and l move her" {
@@ -197,9 +196,7 @@ fn expect_alike(key: Str, other: Str) {
     ("llllhhhhj\r".repeat(5) + "llllhhhhjj", "leave.   more ↑↓"),
   )
   expect screen_after(rows, opening, (38, 8)).contains(sign)
-  (frame, quits) = played(rows, "{opening}{key}", (38, 8))
-  (other_frame, other_quits) = played(rows, "{opening}{other}", (38, 8))
-  expect other_frame.text() == frame.text() and other_quits == quits
+  expect played(rows, "{opening}{other}", (38, 8)) == played(rows, "{opening}{key}", (38, 8))
 }
 
 test "on every page, every capital does just what its small letter does" {
