@@ -1,64 +1,10 @@
 #!/usr/bin/env python3
 """Keeps games on a real disk: with real locks, kills and links, and with a long list."""
-import fcntl
-import itertools
 import os
-import pty
-import re
-import select
 import statistics
-import struct
 import subprocess
-import termios
-import time
 
-
-class Game:
-    """The built program, on a terminal of its own."""
-
-    def __init__(self, *arguments):
-        self.terminal, child_end = pty.openpty()
-        fcntl.ioctl(self.terminal, termios.TIOCSWINSZ, struct.pack("HHHH", 24, 80, 0, 0))
-        self.output = b""
-        self.process = subprocess.Popen(
-            [os.environ["PROGRAM"], *arguments],
-            stdin=child_end,
-            stdout=child_end,
-            stderr=child_end,
-            env={**os.environ, "TERM": "xterm-256color"},
-        )
-        os.close(child_end)
-
-    def __enter__(self):
-        return self
-
-    def __exit__(self, *_):
-        self.process.kill()
-        self.process.wait()
-        os.close(self.terminal)
-
-    def screen(self):
-        rows, row, column = [[" "] * 80 for _ in range(24)], 0, 0
-        pieces = re.findall(r"\x1b\[([?\d;]*)(.)|([^\x1b]+)", self.output.decode(errors="ignore"))
-        for numbers, command, text in pieces:
-            if command == "H":
-                row, column = (int(number) - 1 for number in (numbers or "1;1").split(";"))
-            elif command == "K":
-                rows[row][column:] = " " * (80 - column)
-            rows[row][column : column + len(text)] = text
-            column += len(text)
-        return "\n".join("".join(cells) for cells in rows)
-
-    def press(self, keys, expected):
-        """Types the keys, and returns how long it took for the screen to show the text."""
-        start = time.monotonic()
-        os.write(self.terminal, keys.encode())
-        while True:
-            assert select.select([self.terminal], [], [], 60)[0], f"no {expected}: {self.screen()}"
-            self.output += os.read(self.terminal, 65536)
-            taken = time.monotonic() - start
-            if expected in self.screen():
-                return taken
+from playing import Game, write_long_list
 
 
 def refusal(file):
@@ -135,10 +81,7 @@ def second_starts_during_saves():
 
 
 def a_long_list_and_a_long_street():
-    consonants = "bcdfghjklmnpqrstvwxyz"
-    spellings = itertools.product(consonants, consonants, "aeiou", consonants, consonants)
-    with open("long.txt", "w") as words:
-        words.write("\n".join("".join(letters) for letters in itertools.islice(spellings, 50_000)))
+    write_long_list("long.txt", 50_000)
     with Game("--words", "long.txt", "--seed", "7", "--save", "long.save") as game:
         game.press("", "Your list: 50000 used")
         game.press("\r" + "." * 1000, "turn 1000 ")
