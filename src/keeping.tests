@@ -1,84 +1,21 @@
 // Stops games and carries them on, by running the real main on a simulated machine.
-import io
 import random
-import extra/tui
 import server/scenarios {
-  HostProcess, main_host, power_loss, read_file, read_file_bytes, remove_file, set_disk_fault,
-  start_command, wait, write_file,
+  main_host, power_loss, read_file, read_file_bytes, remove_file, set_disk_fault, start_command,
+  wait, write_file,
 }
 import ./city { Street }
 import ./game { Game }
-import ./main
+import ./machine {
+  at_turn_two, bottom_row, carry_on, key_for, keys_for, last_words, launch, names_here,
+  on_a_machine, press, refusal, remove_folder, rename, winning_keys,
+}
 import ./marks
 import ./grid { Direction }
 import ./scene { Move }
 import ./words { WordList }
 
 with scenarios
-
-pub fn on_a_machine(scene: fn()) { scenarios.run(main.main, autostart: false, scene) }
-
-pub fn launch(arguments: Str) -> HostProcess {
-  program = start_command(arguments, has_terminal: true)
-  wait(1s)
-  program
-}
-
-// Types the keys, gives each a tenth of a second, and returns the screen.
-pub fn press(program: HostProcess, keys: Str) -> Text {
-  program.type_text(keys)
-  wait(100ms * keys.size)
-  var pane = tui.Pane.new(80, 24, 0)
-  _ = pane.push(program.terminal_output().bytes)
-  pane.frame(0).text()
-}
-
-pub fn bottom_row(screen: Str) -> Text { screen.lines()[23].trim() }
-
-// Returns what a program that has quit printed once it had left the screen.
-pub fn last_words(program: HostProcess) -> Text {
-  expect program.exit_code() == 0
-  var pane = tui.Pane.new(80, 24, 0)
-  _ = pane.push(program.terminal_output().bytes)
-  pane.frame(0).text().trim()
-}
-
-pub fn rename(from: Path, to: Path) {
-  main_host().run_function(() => io.rename(from, to) catch e { panic("{e}") })
-}
-
-// Kills the program and starts it on that file again, as far as the end of the help.
-pub fn carry_on(program: HostProcess, file: Str = "g.save") -> HostProcess {
-  program.signal(:kill)
-  again = launch("--save {file}")
-  expect press(again, "").contains("Press Enter to carry on.")
-  _ = press(again, "\r")
-  again
-}
-
-// Returns the message, once it's sure that the screen and the file were left alone.
-fn refusal(file: Str, options: Str = "") -> Text {
-  before = read_file_bytes(file)
-  program = launch("--save {file} {options}")
-  expect program.exit_code() == 2 and read_file_bytes(file) == before
-  expect not program.terminal_output().contains("\x1b")
-  program.terminal_output()
-}
-
-table key_for(move: Move) -> Str {
-  :step(:left)  => "h"
-  :step(:right) => "l"
-  :step(:up)    => "k"
-  :step(:down)  => "j"
-  :wear(vowel)  => vowel.name
-  :wait         => "."
-}
-
-fn keys_for(moves: [Move]) -> Text { moves.map(move => key_for(move)).join("") }
-
-fn winning_keys(list: WordList, seed: Int) -> Text {
-  Street.all.map(street => keys_for(city.build(street, list, seed).solution)).join("\r")
-}
 
 test "a killed game carries on with its hints, and all that could be taken back" {
   set_time_limit(120s)
@@ -340,13 +277,6 @@ test "quitting doesn't call a game saved if its file has been overwritten" {
   })
 }
 
-// Starts a game that's kept in that file, and waits twice.
-pub fn at_turn_two(file: Str = "g.save") -> HostProcess {
-  program = launch("--seed 11 --save {file}")
-  expect press(program, "\r  ").contains("turn 2 ")
-  program
-}
-
 test "y makes a file again if it has gone since the question called the game saved" {
   set_time_limit(120s)
   on_a_machine(() => {
@@ -394,10 +324,6 @@ test "however a kept game is stopped, it carries on from the last turn that was 
     screen = press(carry_on(program), "")
     expect [0, 1, 2].any(turn => turn >= shown and screen.contains("turn {turn} "))
   })
-}
-
-pub fn names_here() -> List<Text> {
-  main_host().run_function(() => io.list_names(".") catch e { panic("{e}") })
 }
 
 test "s keeps a game under the first free name, and from then on in that file" {
@@ -517,7 +443,7 @@ test "s at the question moves a game whose folder was removed, and quits" {
   on_a_machine(() => {
     write_file("d/other", "")
     program = at_turn_two("d/g.save")
-    main_host().run_function(() => io.remove_tree("d") catch e { panic("{e}") })
+    remove_folder("d")
     expect press(program, "q").contains("This game will be lost")
     _ = press(program, "s")
     expect last_words(program) == "To carry on, use --save vowel-11.save"

@@ -4,7 +4,9 @@ import server/scenarios {
   HostProcess, main_host, read_file_bytes, remove_file, set_disk_fault, write_file,
 }
 import ./game { Game }
-import ./keeping { bottom_row, carry_on, last_words, launch, names_here, on_a_machine, press }
+import ./machine {
+  bottom_row, carry_on, last_words, launch, names_here, on_a_machine, press, remove_folder,
+}
 import ./saved_game { SavedGame }
 import ./words { WordList }
 
@@ -49,7 +51,7 @@ fn Run.suffer(edit self, mishap: Mishap) {
     }
     :folder_removed => {
       @delete("d/g.save")
-      main_host().run_function(() => io.remove_tree("d") catch e { panic("{e}") })
+      remove_folder("d")
       @has_folder = false
     }
     :disk_full => @is_disk_full = true
