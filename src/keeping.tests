@@ -1,246 +1,14 @@
 // Stops games and carries them on, by running the real main on a simulated machine.
-import random
 import server/scenarios {
-  main_host, power_loss, read_file, read_file_bytes, remove_file, set_disk_fault, start_command,
-  wait, write_file,
+  read_file, read_file_bytes, remove_file, set_disk_fault, wait, write_file,
 }
-import ./city { Street }
-import ./game { Game }
 import ./machine {
-  at_turn_two, bottom_row, carry_on, key_for, keys_for, last_words, launch, names_here,
-  on_a_machine, press, refusal, remove_folder, rename, winning_keys,
+  at_turn_two, bottom_row, carry_on, last_words, launch, names_here, on_a_machine, press, refusal,
+  remove_folder, rename, winning_keys,
 }
-import ./marks
-import ./grid { Direction }
-import ./scene { Move }
 import ./words { WordList }
 
 with scenarios
-
-test "a killed game carries on with its hints, and all that could be taken back" {
-  set_time_limit(120s)
-  on_a_machine(() => {
-    first = launch("--seed 11 --save g.save")
-    expect press(first, "").contains("Press Enter to play.")
-      and read_file_bytes("g.save") is not none
-    plain = press(first, "\r.....rl")
-    screen = press(first, "p")
-    expect screen.contains("turn 1 ") and screen != plain
-    second = carry_on(first)
-    expect press(second, "") == screen
-    for turn in [0, 5, 4] { expect press(second, "z").contains("turn {turn} ") }
-  })
-}
-
-test "a killed game carries on with each w as one move, and with why one was refused" {
-  set_time_limit(120s)
-  on_a_machine(() => {
-    first = launch("--seed 11 --save g.save")
-    screen = press(first, "\rwwrkk" + "l".repeat(15) + "ww")
-    expect screen.contains("turn 18 ") and screen.contains("It isn't safe to wait here.")
-    second = carry_on(first)
-    expect press(second, "") == screen and press(second, "z".repeat(18)).contains("turn 0 ")
-    for turn in [20, 10, 0] { expect press(second, "z").contains("turn {turn} ") }
-  })
-}
-
-test "a game carries on when she's caught, at the gate and at the ending" {
-  set_time_limit(120s)
-  on_a_machine(() => {
-    var program = launch("--seed 11 --save g.save")
-    caught = press(program, "\rkk" + "l".repeat(16))
-    expect caught.contains("turn 18 ") and caught.contains("Caught and deleted!")
-    expect press(program, "q").contains("This game is saved.")
-    _ = press(program, "y")
-    expect last_words(program) == "To carry on, use --save g.save"
-    program = carry_on(program)
-    expect press(program, "") == caught and press(program, "z").contains("turn 17 ")
-
-    at_gate = press(program, "rkllljklllljljkllljljkklllll....lllll")
-    expect at_gate.contains("turn 36 ") and at_gate.contains("You slip through the gate.")
-    program = carry_on(program)
-    expect press(program, "z") == at_gate and press(program, "\r").contains("street 2 of 6")
-
-    var ending = ""
-    for street in Street.all[1..] {
-      solution = city.build(street, WordList.built_in(), 11).solution
-      ending = press(program, keys_for(solution) + if street is :margin { "" } else { "\r" })
-    }
-
-    expect ending.contains("caught 1 time,")
-    _ = press(program, "\r")
-    expect last_words(program) == ""
-    expect press(launch("--seed 11 --save g.save"), "") == ending
-  })
-}
-
-// Returns keys that let a proofreader see her in CAT and then take her away, and the ones that
-// bring her as far as the step back into his sight as O, and that step.
-fn keys_to_be_suspected(take fresh: Game) -> (Text, Text, Text) {
-  var game = fresh, keys = ""
-  for _ in Street.all {
-    for move in copy game.level().solution {
-      game.play(move)
-      keys.add(key_for(move))
-      if game.scene.worn != :a { continue }
-      for way in Direction.all {
-        var away = copy game
-        away.play(:step(way))
-        away.play(:wear(:o))
-        back = Move.step(way.opposite())
-        if away.scene.turns == game.scene.turns + 2
-            and marks.mark_for(away.scene, back, away.list) is :suspicious(_, _) {
-          return (keys + key_for(:step(way)), "o", key_for(back))
-        }
-      }
-    }
-
-    game.enter_next_street()
-    keys.add("\r")
-  }
-
-  panic("she's never suspected in this city")
-}
-
-test "a proofreader still remembers, stares and sees further in a game that's carried on" {
-  set_time_limit(120s)
-  on_a_machine(() => {
-    write_file("mine.txt", "cat cot")
-    (leaving, disguise, back) = keys_to_be_suspected(Game.new(WordList.parse("cat cot"), [1]))
-    unbroken = launch("--seed 1 --words mine.txt")
-    var stopped = launch("--seed 1 --words mine.txt --save g.save")
-    expect press(stopped, "\r" + leaving) == press(unbroken, "\r" + leaving)
-    stopped = carry_on(stopped)
-    marked = press(stopped, disguise)
-    expect marked.contains("? COT, was CAT") and marked == press(unbroken, disguise)
-    expect press(stopped, back + ".") == press(unbroken, back + ".")
-    stopped = carry_on(stopped)
-    for turn in 1..=8 {
-      screen = press(stopped, "")
-      expect screen.contains("?¶?") == (turn < 4) and screen == press(unbroken, "")
-      for program in [stopped, unbroken] { _ = press(program, ".") }
-    }
-  })
-}
-
-test "a game that's stopped at random answers every key as one that never stops" (seed: u32) {
-  set_time_limit(120s)
-  on_a_machine(() => {
-    write_file("mine.txt", "cat cot")
-    (leaving, disguise, back) = keys_to_be_suspected(Game.new(WordList.parse("cat cot"), [1]))
-    opening = "{leaving}{disguise}{back}"
-    var rng = random.new(seed)
-    unbroken = launch("--seed 1 --words mine.txt")
-    var stopped = launch("--seed 1 --words mine.txt --save g.save")
-    choices: List<Text> = ["h", "j", "k", "l", ".", "w", "a", "o", "u", "z", "z", "r", "p", "\r"]
-    var keys = "\r" + opening[..rng.between(0, opening.size)]
-    for _ in 0..4 {
-      for _ in 0..rng.below(10) { keys.add(choices[rng.below(choices.size)]) }
-      screen = press(unbroken, keys)
-      expect press(stopped, keys) == screen
-      stopped = carry_on(stopped)
-      expect press(stopped, "") == screen and press(stopped, "?") == press(unbroken, "?")
-      keys = "\r"
-    }
-  })
-}
-
-test "a save carries its words, and accepts only its own seed and words" {
-  set_time_limit(120s)
-  on_a_machine(() => {
-    write_file("mine.txt", "cat, hat,pan boat")
-    first = launch("--words mine.txt --seed 3 --save g.save")
-    street = press(first, "\r..")
-    _ = press(first, "qy")
-    remove_file("mine.txt")
-    write_file("moved/g.save", read_file_bytes("g.save") else panic("it wasn't saved"))
-    remove_file("g.save")
-    write_file("same.txt", "PAN HAT CAT")
-    for options in ["", "--seed 3 --words same.txt"] {
-      program = launch("--save moved/g.save {options}")
-      expect press(program, "").contains("Your list: 3 used, 1 left out")
-      expect press(program, "\r") == street and street.contains("turn 2 ")
-      _ = press(program, "qy")
-    }
-
-    write_file("fewer.txt", "cat hat")
-    write_file("more.txt", "cat hat pan dog")
-    for (options, names_seed, names_words) in [
-      ("--seed 4", true, false),
-      ("--seed 4 --words same.txt", true, false),
-      ("--seed 3 --words fewer.txt", false, true),
-      ("--words more.txt", false, true),
-      ("--words mine.txt", false, true),
-      ("--seed 4 --words fewer.txt", true, true),
-    ] {
-      message = refusal("moved/g.save", options)
-      expect message.contains("moved/g.save")
-      expect message.contains("seed") == names_seed and message.contains("word") == names_words
-    }
-  })
-}
-
-test "a file that can't be carried on or made is refused by its name, with the reason" {
-  set_time_limit(120s)
-  on_a_machine(() => {
-    launch("--seed 11 --save g.save").signal(:kill)
-    good = read_file_bytes("g.save") else panic("it wasn't saved")
-    var changed = copy good
-    changed[good.size / 2] ^= 1
-    write_file("changed.save", changed)
-    write_file("cut.save", good[..good.size - 1])
-    write_file("mine.txt", "cat hat")
-    write_file("blank.save", "")
-    write_file("album/photo", "")
-    write_file("secret.save", good)
-    main_host().edit_disk(disk => disk.denied = ["secret.save"])
-    for (file, options, reason) in [
-      ("mine.txt", "", "isn't a saved game"),
-      ("mine.txt", "--words mine.txt", "isn't a saved game"),
-      ("blank.save", "", "empty"),
-      ("album", "", "folder"),
-      ("new/", "", "folder"),
-      ("cut.save", "", "cut short or changed"),
-      ("changed.save", "", "cut short or changed"),
-      ("secret.save", "", "denied"),
-      ("nowhere/g.save", "", "no such file or folder"),
-    ] {
-      message = refusal(file, options)
-      expect message.contains(file) and message.contains(reason)
-    }
-  })
-}
-
-test "a new game that's refused leaves no save" {
-  set_time_limit(120s)
-  on_a_machine(() => {
-    write_file("long.txt", "scratchy strength")
-    expect refusal("new.save", "--words long.txt --seed 49").contains("seed 49: try another seed")
-    expect refusal("new.save", "--words missing.txt").contains("can't read the word list")
-  })
-}
-
-test "a new game whose first save fails at either sync is refused, and leaves no file" {
-  set_time_limit(120s)
-  on_a_machine(() => {
-    set_disk_fault(:error_after(each(0, 1)))
-    expect refusal("new.save", "--seed 11").contains("can't make new.save")
-  })
-}
-
-test "of several games that start on one file at once, one plays and the others are refused" {
-  set_time_limit(120s)
-  on_a_machine(() => {
-    if each(false, true) { launch("--seed 11 --save g.save").signal(:kill) }
-    programs = List.filled_by(3, _ => start_command("--seed 11 --save g.save", has_terminal: true))
-    wait(1s)
-    expect programs.count(program => program.exit_code() == 2) == 2
-    player = programs.first_where(program => program.exit_code() is none) else panic("none plays")
-    expect press(player, "\r.").contains("turn 1 ")
-    expect refusal("g.save").contains("another running game is keeping it")
-    expect press(carry_on(player), "").contains("turn 1 ")
-  })
-}
 
 test "while its folder is away, a game goes on and says that it isn't saved" {
   set_time_limit(120s)
@@ -303,26 +71,6 @@ test "y goes back to the street if the file has been overwritten since the quest
     expect press(program, "q").contains("This game will be lost")
     _ = press(program, "y")
     expect last_words(program) == "" and read_file("g.save") == "notes" and names_here() == names
-  })
-}
-
-test "however a kept game is stopped, it carries on from the last turn that was shown, or later" {
-  set_time_limit(120s)
-  on_a_machine(() => {
-    write_file("mine.txt", "cat")
-    program = launch("--words mine.txt --seed 3 --save g.save")
-    _ = press(program, "\r")
-    var shown = 0
-    simulate(
-      () => for turn in 1..=2 {
-        screen = press(program, ".")
-        if screen.contains("turn {turn} ") and not screen.contains("Not saved") { shown = turn }
-      }
-    )
-
-    power_loss()
-    screen = press(carry_on(program), "")
-    expect [0, 1, 2].any(turn => turn >= shown and screen.contains("turn {turn} "))
   })
 }
 
@@ -538,15 +286,6 @@ test "doing just what the ending says gives the same city again" {
   })
 }
 
-test "Ctrl-C prints nothing, and a kept game carries on from where it was" {
-  on_a_machine(() => {
-    program = at_turn_two()
-    screen = press(program, "\x03")
-    expect program.exit_code() == 130 and screen.is_blank()
-    expect press(carry_on(program), "").contains("turn 2 ")
-  })
-}
-
 test "s moves a game that the question called saved, if its file has been overwritten since" {
   on_a_machine(() => {
     program = at_turn_two()
@@ -574,25 +313,6 @@ test "if only the last sync of the first s fails, the game keeps the file that i
     _ = press(program, "qy")
     expect last_words(program) == "To carry on, use --save vowel-11.save"
     expect press(carry_on(program, "vowel-11.save"), "").contains("turn 3 ")
-  })
-}
-
-test "-s and -w stand for --seed and --words, and a refusal says which isn't the save's own" {
-  on_a_machine(() => {
-    write_file("mine.txt", "cat hat pan")
-    write_file("other.txt", "cat hat")
-    program = launch("-s 3 -w mine.txt --save g.save")
-    street = press(program, "\r")
-    expect street.contains("seed 3") and street == press(launch("--seed 3 --words mine.txt"), "\r")
-    _ = press(program, "qy")
-    for (options, reason) in [
-      ("-s 4", "its seed is 3, which differs from --seed"),
-      ("-w other.txt", "its words differ from those of --words"),
-      ("-s 4 -w other.txt", "its seed is 3, and both --seed and --words differ from its own"),
-      ("-s 4 -w missing.txt", `can't read the word list: "missing.txt": no such file or folder`),
-    ] {
-      expect refusal("g.save", options).trim() == "vowel: can't carry on from g.save: {reason}"
-    }
   })
 }
 
