@@ -1,17 +1,10 @@
 // Presses w as a player would, and goes only by what the screen shows.
 import ./city { Street }
 import ./drawings { drawn }
-import ./player { Player }
+import ./player { Player, turn_on }
 import ./sample_games { game_on, game_partway_along, seeded_game }
 
 const refusal = "It isn't safe to wait here."
-
-fn turn_on(screen: Str) -> Int? { (try screen.cut_text("turn ").1).cut(' ').0.to_int() }
-
-// Returns the turn that's shown after each of the keys.
-fn Player.turns_after(edit self, keys: Str) -> List<Int?> {
-  keys.char_list().map(key => turn_on(@press("{key}")))
-}
 
 // Returns the symbol after that label in the row of five marks.
 fn mark_on(screen: Str, label: Str) -> Text? {
@@ -22,15 +15,6 @@ fn mark_on(screen: Str, label: Str) -> Text? {
 test "w or W waits ten turns if no mark changes, and each is taken back at once" {
   var player = Player.on_street(seeded_game(11))
   expect player.turns_after("wWz\x7f") == [10, 20, 10, 0]
-}
-
-test "Backspace takes a move back whether it's sent as 0x08 or 0x7f" {
-  var player = Player.on_street(seeded_game(11))
-  start = player.press("")
-  expect player.turns_after("ww \x08\x7f") == [10, 20, 21, 20, 10]
-  expect player.press("\x08") == start
-  waited = player.press("w")
-  expect player.press(each("?\x08\r", "q\x08n")) == waited
 }
 
 test "single waits around a w still go back one at a time" {

@@ -24,3 +24,10 @@ pub fn Player.frame_after(edit self, keys: Str) -> Frame {
 }
 
 pub fn Player.press(edit self, keys: Str) -> Text { @frame_after(keys).text() }
+
+pub fn turn_on(screen: Str) -> Int? { (try screen.cut_text("turn ").1).cut(' ').0.to_int() }
+
+// Returns the turn that's shown after each of the keys.
+pub fn Player.turns_after(edit self, keys: Str) -> List<Int?> {
+  keys.char_list().map(key => turn_on(@press("{key}")))
+}

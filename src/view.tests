@@ -4,7 +4,7 @@ import ./drawings { drawn }
 import ./grid { Spot }
 import ./keeper { Kept }
 import ./player { Player }
-import ./sample_games { game_on }
+import ./sample_games { game_on, seeded_game }
 import ./words { WordList }
 
 // Plays a game whose streets are all this drawing. Returns the screen, and whether it has quit.
@@ -206,4 +206,13 @@ test "on every page, every capital does just what its small letter does" {
 
 test "on every page, each byte for Backspace does just what z does" {
   expect_alike("z", each("\x7f", "\x08"))
+}
+
+test "Backspace takes a move back whether it's sent as 0x08 or 0x7f" {
+  var player = Player.on_street(seeded_game(11))
+  start = player.press("")
+  expect player.turns_after("ww \x08\x7f") == [10, 20, 21, 20, 10]
+  expect player.press("\x08") == start
+  waited = player.press("w")
+  expect player.press(each("?\x08\r", "q\x08n")) == waited
 }
