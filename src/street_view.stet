@@ -12,29 +12,41 @@ const cell_columns = 3
 const black = Color.numbered(16)
 const white = Color.numbered(231)
 
-const wall_style = Style { color: :numbered(239) }
-const fixed_style = Style { color: :numbered(230), bold: true }
-const lit_fixed_style = Style { color: white, bold: true }
-pub const gap_style = Style { color: :numbered(84), bold: true }
-const hint_style = Style { color: :numbered(117), italic: true }
-pub const loose_style = Style { color: :numbered(215), bold: true }
-pub const goal_style = Style { color: black, background: :numbered(213), bold: true }
-const locked_style = Style { color: :numbered(213) }
-pub const her_style = Style { color: black, background: white, bold: true }
+const charcoal = Color.numbered(239)
+const cream = Color.numbered(230)
+const mint = Color.numbered(84)
+const dark_green = Color.numbered(22)
+const sky_blue = Color.numbered(117)
+const pink = Color.numbered(213)
+const orange = Color.numbered(215)
+const gold = Color.numbered(220)
+const brick = Color.numbered(131)
+const scarlet = Color.numbered(160)
+const crimson = Color.numbered(124)
+const maroon = Color.numbered(52)
 
-const caught_style = Style { color: white, background: :numbered(160), bold: true }
-
-pub const proofreader_style = Style { color: white, background: :numbered(124), bold: true }
-
-pub const staring_style = Style { color: black, background: :numbered(220), bold: true }
-const beat_style = Style { color: :numbered(131) }
-
-// The street has its own background, so that it can be read on a light terminal too.
+// The street has its own backgrounds, so that it can be read on a light terminal too.
 pub const night = Color.numbered(234)
 pub const lamplight = Color.numbered(58)
-const lamplight_style = Style { color: black }
+
+const wall_style = Style { color: charcoal }
+const fixed_style = Style { color: cream, bold: true }
+pub const gap_style = Style { color: mint, bold: true }
+const hint_style = Style { color: sky_blue, italic: true }
+pub const loose_style = Style { color: orange, bold: true }
+pub const goal_style = Style { color: black, background: pink, bold: true }
+const locked_style = Style { color: pink }
+pub const her_style = Style { color: black, background: white, bold: true }
+const caught_style = Style { color: white, background: scarlet, bold: true }
+pub const proofreader_style = Style { color: white, background: crimson, bold: true }
+pub const staring_style = Style { color: black, background: gold, bold: true }
+const beat_style = Style { color: brick }
 
 data Cell { text: Text, style: Style = Style {} }
+
+fn Cell.on(take self, background: Color) -> Cell {
+  Cell { ..self, style: Style { ..@style, background } }
+}
 
 // `hints` has the letters to pencil in on empty cells.
 pub fn draw(edit frame: Frame, scene: Scene, list: WordList, hints: Map<Spot, u8>) {
@@ -57,10 +69,10 @@ pub fn draw(edit frame: Frame, scene: Scene, list: WordList, hints: Map<Spot, u8
 }
 
 pub table mark_style(mark: Mark) -> Style {
-  :unseen           => Style { color: white, background: :numbered(22) }
-  :hidden(_)        => Style { color: black, background: :numbered(84), bold: true }
-  :suspicious(_, _) => staring_style
-  :caught           => Style { color: white, background: :numbered(52) }
+  :unseen           => Style { color: white, background: dark_green }
+  :hidden(_)        => Style { color: black, background: mint, bold: true }
+  :suspicious(_, _) => Style { color: black, background: gold, bold: true }
+  :caught           => Style { color: white, background: maroon }
 }
 
 // A mark goes on both sides of a letter, so that the letter can still be read.
@@ -90,17 +102,21 @@ fn cell_at(scene: Scene, spot: Spot, list: WordList, hint: u8?) -> Cell {
     return Cell { text: pilcrow(reader.facing), style: proofreader_style }
   }
 
-  is_lit = scene.is_watched(spot)
-  var cell = ground(scene, spot, is_lit, list)
-  if hint is some(letter) and scene.board.at(spot) is :pavement {
-    cell = Cell { text: penciled(letter), style: hint_style }
+  cell = ground(scene, spot, list, hint)
+  if cell.style.background is not :usual { return cell }
+  if scene.is_watched(spot) { in_lamplight(cell, scene.board.at(spot)) } else { cell.on(night) }
+}
+
+// This is all that a proofreader's light does to a cell. The dot shows it even without color, and
+// a fixed letter turns white because in 16 colors both cream and lamplight are yellow.
+fn in_lamplight(take cell: Cell, tile: Tile) -> Cell {
+  lit = match tile {
+    :pavement if cell.text.is_blank() => Cell { text: " · ", style: Style { color: black } }
+    :fixed(_) => Cell { ..cell, style: Style { ..cell.style, color: white } }
+    else => cell
   }
 
-  if cell.style.background is :usual {
-    cell.style.background = if is_lit { lamplight } else { night }
-  }
-
-  cell
+  lit.on(lamplight)
 }
 
 // A vowel is shown as its key. A consonant stays a capital, since a small x is a mark.
@@ -115,12 +131,13 @@ table pilcrow(facing: Direction) -> Str {
   :down  => " ¶v"
 }
 
-fn ground(scene: Scene, spot: Spot, is_lit: Bool, list: WordList) -> Cell {
+// Returns the cell as it looks with nobody on it, and no light.
+fn ground(scene: Scene, spot: Spot, list: WordList, hint: u8?) -> Cell {
   match scene.board.at(spot) {
     :wall => Cell { text: "▒▒▒", style: wall_style }
+    :pavement if hint is some(letter) => Cell { text: penciled(letter), style: hint_style }
     :pavement if scene.has_gap_at(spot, list) => Cell { text: " _ ", style: gap_style }
-    :pavement => pavement(scene, spot, is_lit)
-    :fixed(letter) if is_lit => Cell { text: " {Char(letter)} ", style: lit_fixed_style }
+    :pavement => pavement(scene, spot)
     :fixed(letter) => Cell { text: " {Char(letter)} ", style: fixed_style }
     :loose(letter) => Cell { text: "[{Char(letter)}]", style: loose_style }
     :cage(vowel) => Cell { text: "|{vowel.text()}|", style: goal_style }
@@ -129,10 +146,10 @@ fn ground(scene: Scene, spot: Spot, is_lit: Bool, list: WordList) -> Cell {
   }
 }
 
-fn pavement(scene: Scene, spot: Spot, is_lit: Bool) -> Cell {
+fn pavement(scene: Scene, spot: Spot) -> Cell {
   if scene.proofreaders.first_where(reader => reader.beat.covers(spot)) is some(reader) {
     return Cell { text: if reader.beat.heading.dx == 0 { " ╎ " } else { "╌╌╌" }, style: beat_style }
   }
 
-  if is_lit { Cell { text: " · ", style: lamplight_style } } else { Cell { text: "   " } }
+  Cell { text: "   " }
 }
