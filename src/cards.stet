@@ -2,7 +2,7 @@
 import extra/tui { Run, Style }
 import ./game { Game, Tally }
 import ./marks { Mark }
-import ./prose { Paragraph, Phrase, words_of }
+import ./prose { Paragraph, Phrase, word_by_word }
 import ./street_view
 import ./words { Vowel, WordList }
 
@@ -21,7 +21,7 @@ fn sample(text: Str, style: Style) -> Run {
   Run { text, style: Style { ..style, background } }
 }
 
-fn sentence(text: Str) -> Paragraph { Paragraph { phrases: words_of(text) } }
+fn sentence(text: Str) -> Paragraph { Paragraph { phrases: word_by_word(text) } }
 
 // A row can end between these parts, but not inside one.
 fn in_parts(parts: [Run]) -> Paragraph {
@@ -30,7 +30,7 @@ fn in_parts(parts: [Run]) -> Paragraph {
 
 // Explains a cell of the street, which is shown between its two neighbors.
 fn legend(left: Str, cell: Run, right: Str, text: Str) -> Paragraph {
-  Paragraph { lead: [plain(" {left} "), cell, plain(" {right}   ")], phrases: words_of(text) }
+  Paragraph { lead: [plain(" {left} "), cell, plain(" {right}   ")], phrases: word_by_word(text) }
 }
 
 fn mark_legend(mark: Mark, meaning: Str) -> Phrase {

@@ -9,7 +9,7 @@ pub type Phrase = List<Run>
 pub data Paragraph { lead: List<Run> = [], phrases: List<Phrase> = [] }
 
 // Makes a phrase of each word, so that a row can end after any of them.
-pub fn words_of(text: Str) -> List<Phrase> {
+pub fn word_by_word(text: Str) -> List<Phrase> {
   text.words().map(word => List.filled(1, Run { text: "{word} " }))
 }
 

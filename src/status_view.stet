@@ -89,14 +89,14 @@ fn row_of_marks(moves: [(Text, Move)], current: Scene, list: WordList, columns: 
   var full = List<Run>(), brief = List<Run>()
   for (name, move) in moves {
     mark = marks.mark_for(current, move, list) else continue
-    full += labeled(name, mark, words_of(mark))
+    full += labeled(name, mark, caption_for(mark))
     brief += labeled(name, mark, "")
   }
 
   if tui.row_width(full) <= columns { full } else { brief }
 }
 
-fn words_of(mark: Mark) -> Text {
+fn caption_for(mark: Mark) -> Text {
   match mark {
     :hidden(word) => " {word.utf8_lossy()}"
     :suspicious(word, before) => " {word.utf8_lossy()}, was {before.utf8_lossy()}"
