@@ -1,5 +1,5 @@
 // A whole game: the six streets in order, taking back moves and restarts, and the final tally.
-part old_saves, undo_proofs, saving_proofs
+part old_saves, replay_proofs, undo_proofs, saving_proofs
 
 import bytes { Bytes }
 import ./city { Level, Street }
@@ -21,6 +21,11 @@ pub data Progress {
   abandoned: List<Frozen<List<Action>>>,
   refusal: Refusal?,
   tally: Tally,
+}
+
+pub Progress is Bytes {
+  version = 2
+  fn upgrade(take old: ProgressV1) -> Progress { old.upgraded() }
 }
 
 pub type Game {

@@ -1,19 +1,6 @@
 // Reads the progress that earlier versions saved.
 part of game
 
-pub Progress is Bytes {
-  version = 2
-  fn upgrade(take old: ProgressV1) -> Progress {
-    Progress {
-      street: old.street,
-      actions: one_by_one(old.moves),
-      abandoned: old.abandoned.map(moves => Frozen.of(one_by_one(moves.value))),
-      refusal: old.refusal,
-      tally: old.tally,
-    }
-  }
-}
-
 // This is what was saved before one key could take several turns.
 data ProgressV1 {
   street: Street,
@@ -24,5 +11,15 @@ data ProgressV1 {
 }
 
 pub ProgressV1 is Bytes
+
+fn ProgressV1.upgraded(take self) -> Progress {
+  Progress {
+    street: @street,
+    actions: one_by_one(@moves),
+    abandoned: @abandoned.map(moves => Frozen.of(one_by_one(moves.value))),
+    refusal: @refusal,
+    tally: @tally,
+  }
+}
 
 fn one_by_one(moves: [Move]) -> List<Action> { moves.map(move => Action.single(move)) }

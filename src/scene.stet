@@ -129,6 +129,8 @@ pub fn Scene.play(edit self, move: Move, list: WordList) {
   }
 
   // No consonant is lost or made. One only moves if it's loose and she steps into its place.
+  // These two stay beside the claim on `tile_after`, which restates the rule for a push. If both it
+  // and the code lost or made a letter, only these would notice.
   claim every spot: Spot {
     before = (old @board).at(spot)
     if before.letter() is not none and @board.at(spot) != before {
