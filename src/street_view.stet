@@ -44,10 +44,6 @@ const beat_style = Style { color: brick }
 
 data Cell { text: Text, style: Style = Style {} }
 
-fn Cell.on(take self, background: Color) -> Cell {
-  Cell { ..self, style: Style { ..@style, background } }
-}
-
 // `hints` has the letters to pencil in on empty cells.
 pub fn draw(edit frame: Frame, scene: Scene, list: WordList, hints: Map<Spot, u8>) {
   left = origin(frame.columns, grid.width * cell_columns, scene.spot.x * cell_columns + 1)
@@ -102,21 +98,24 @@ fn cell_at(scene: Scene, spot: Spot, list: WordList, hint: u8?) -> Cell {
     return Cell { text: pilcrow(reader.facing), style: proofreader_style }
   }
 
-  cell = ground(scene, spot, list, hint)
-  if cell.style.background is not :usual { return cell }
-  if scene.is_watched(spot) { in_lamplight(cell, scene.board.at(spot)) } else { cell.on(night) }
+  var cell = ground(scene, spot, list, hint)
+  if cell.style.background is :usual {
+    cell.style.background = night
+    if scene.is_watched(spot) { cell.light_up(scene.board.at(spot)) }
+  }
+
+  cell
 }
 
 // This is all that a proofreader's light does to a cell. The dot shows it even without color, and
 // a fixed letter turns white because in 16 colors both cream and lamplight are yellow.
-fn in_lamplight(take cell: Cell, tile: Tile) -> Cell {
-  lit = match tile {
-    :pavement if cell.text.is_blank() => Cell { text: " · ", style: Style { color: black } }
-    :fixed(_) => Cell { ..cell, style: Style { ..cell.style, color: white } }
-    else => cell
+fn Cell.light_up(edit self, tile: Tile) {
+  @style.background = lamplight
+  match tile {
+    :pavement if @text.is_blank() => (@text, @style.color) = (" · ", black)
+    :fixed(_) => @style.color = white
+    else => {}
   }
-
-  lit.on(lamplight)
 }
 
 // A vowel is shown as its key. A consonant stays a capital, since a small x is a mark.
